@@ -1,0 +1,22 @@
+// What one look at a scan file found in each tile.
+import ./layout { Position, Side }
+import ./stamps { Tile }
+
+pub type Grid { pub readonly columns: Side, pub readonly rows: Side, cells: List<List<Tile>> }
+  claim @cells.size == @rows and every row in @cells { row.size == @columns }
+
+pub fn Grid.empty(columns: Side, rows: Side) -> Grid {
+  Grid { columns, rows, cells: List.filled(rows, List.filled(columns, Tile.empty)) }
+}
+
+pub fn Grid.at(self, column: Int, row: Int) -> Tile {
+  require 0 <= column < @columns and 0 <= row < @rows
+
+  @cells[row][column]
+}
+
+pub fn Grid.set(edit self, position: Position, tile: Tile) {
+  require position.column < @columns and position.row < @rows
+
+  @cells[position.row][position.column] = tile
+}
