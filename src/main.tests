@@ -34,3 +34,18 @@ test "a file that isn't a whole scan is refused" with scenarios {
     expect run_command("map").exit_code == 2
   })
 }
+
+test "a region is released only if the tiles around it are finished too" with scenarios {
+  with_scan("1b12o 11111 11111 1111.", () => {
+    expect run_command("watch scan --region 2") == CommandResult {
+      stdout: """
+        scan id=77 columns=5 rows=4
+        release columns=0-1 rows=0-1 version=9
+        release columns=0-1 rows=2-3 version=9
+
+        """,
+    }
+
+    expect run_command("watch scan --region 0").exit_code == 2
+  })
+}

@@ -1,0 +1,22 @@
+// The lines that tell a stitcher what it may work on. README.md describes them.
+import ./grid { Grid }
+import ./layout { Layout }
+import ./regions { Changes, Region }
+
+pub fn first_line(layout: Layout) -> Text {
+  "scan id={layout.scan_id} columns={layout.columns} rows={layout.rows}\n"
+}
+
+pub fn lines(changes: Changes, grid: Grid) -> Text {
+  var text = ""
+  for region in changes.withdrawn { text.add("withdraw {name_of(region)}\n") }
+  for region in changes.released {
+    text.add("release {name_of(region)} version={region.version(grid)}\n")
+  }
+
+  text
+}
+
+fn name_of(region: Region) -> Text {
+  "columns={region.left}-{region.right} rows={region.top}-{region.bottom}"
+}
