@@ -14,11 +14,12 @@ pub data Position { column: Coordinate, row: Coordinate }
 
 pub data Layout { scan_id: u64, columns: Side, rows: Side, pixel_bytes: u32 }
 
-pub table HeaderProblem | message: Str {
-  not_a_scan            | "it isn't a scan file"
-  unwritten             | "it has no header yet"
-  damaged               | "its header is incomplete or damaged"
-  not_full_size         | "it's shorter than its header says"
+// A problem may pass if a microscope that's still setting the file up could be the cause.
+pub table HeaderProblem | may_pass: Bool | message: Str {
+  not_a_scan            | false          | "it isn't a scan file"
+  unwritten             | true           | "it has no header yet"
+  damaged               | true           | "its header is incomplete or damaged"
+  not_full_size         | true           | "it's shorter than its header says"
 }
 
 // Reads the first `header_size` bytes of a file, or all of a shorter one.

@@ -9,8 +9,9 @@ import ./feed
 import ./grid { Grid }
 import ./layout { HeaderProblem, Side }
 import ./progress
-import ./regions
-import ./scan_file
+import ./regions { Region }
+import ./scan_file { ScanFile, ScanGone }
+import ./watcher
 
 // Finds the finished tiles in a scan file that a microscope is filling.
 data Options { command: Command }
@@ -20,33 +21,47 @@ type Command =
   | map(file: cli.File)                  // show which tiles are finished
 
 data WatchOptions {
-  region: Side = 4,  // the width and height of a region, in tiles
+  region: Side = 4,     // the width and height of a region, in tiles
+  poll: Interval = 2s,  // the longest wait between two looks at the file
+  once: Bool,           // look once, and exit
 }
 
+type Interval = Duration where it > 0s, "has to be more than zero"
+
 Options is cli.Cli { command as "COMMAND" }
-WatchOptions is cli.Cli { region as "--region TILES" }
+WatchOptions is cli.Cli { region as "--region TILES", poll as "--poll DURATION" }
 
 fn watch(path: Path, options: WatchOptions) {
-  file = scan_file.open(path)
-  layout = scan_file.read_layout(file)
-  io.write_stdout(feed.first_line(layout))
+  scan = if options.once { ScanFile.open(path) } else { watcher.open_when_ready(path) }
+  io.write_stdout(feed.first_line(scan.layout))
 
-  all_regions = regions.partition(layout.columns, layout.rows, options.region)
-  before = Grid.empty(layout.columns, layout.rows)
-  after = scan_file.survey(file, layout)
+  all_regions = regions.partition(scan.layout.columns, scan.layout.rows, options.region)
+  var before = Grid.empty(scan.layout.columns, scan.layout.rows)
+  loop {
+    after = scan.look() catch e {
+      // Nothing that was released can be vouched for any more.
+      announce(all_regions, before, Grid.empty(before.columns, before.rows))
+      fail e
+    }
+
+    announce(all_regions, before, after)
+    before = after
+    if options.once or not watcher.wait(options.poll) { return }
+  }
+}
+
+fn announce(all_regions: [Region], before: Grid, after: Grid) {
   io.write_stdout(feed.lines(regions.changes(all_regions, before, after), after))
 }
 
-fn show_map(path: Path) {
-  file = scan_file.open(path)
-  io.write_stdout(progress.draw(scan_file.survey(file, scan_file.read_layout(file))))
-}
+fn show_map(path: Path) { io.write_stdout(progress.draw(ScanFile.open(path).look())) }
 
 // Runs a command on a scan file, reports any failure, and returns the exit code.
-fn run_on(path: Path, command: fn(Path) fails HeaderProblem | io.Error) -> u8 {
+fn run_on(path: Path, command: fn(Path) fails HeaderProblem | ScanGone | io.Error) -> u8 {
   command(path) catch e {
     message = match e {
       HeaderProblem(problem) => "{path.display()}: {problem.message}"
+      ScanGone(_) => "{path.display()}: the scan was removed, replaced or cut short"
       io.Error(error) => error.unquoted()
     }
 

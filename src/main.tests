@@ -1,6 +1,8 @@
 // These tests run the real main on a simulated machine.
-import server/scenarios { CommandResult, run_command, write_file }
-import ./samples { file_of }
+import server/scenarios {
+  CommandResult, HostProcess, main_host, remove_file, run_command, start_command, wait, write_file,
+}
+import ./samples { Sample, Write, file_of }
 
 // Runs a test's commands on a machine whose file "scan" has these tiles.
 fn with_scan(picture: Str, scene: fn()) {
@@ -37,7 +39,7 @@ test "a file that isn't a whole scan is refused" with scenarios {
 
 test "a region is released only if the tiles around it are finished too" with scenarios {
   with_scan("1b12o 11111 11111 1111.", () => {
-    expect run_command("watch scan --region 2") == CommandResult {
+    expect run_command("watch scan --once --region 2") == CommandResult {
       stdout: """
         scan id=77 columns=5 rows=4
         release columns=0-1 rows=0-1 version=9
@@ -47,5 +49,106 @@ test "a region is released only if the tiles around it are finished too" with sc
     }
 
     expect run_command("watch scan --region 0").exit_code == 2
+  })
+}
+
+// Changes the scan file in place, as a microscope does.
+fn write(writes: [Write]) {
+  main_host().run_function(() => {
+    {
+      file = io.open_to_write("scan")
+      for change in writes { file.write_at(change.at, change.bytes) }
+    } catch e {
+      panic("the write failed: {e}")
+    }
+  })
+}
+
+// Gives the watcher time to look, and returns the lines that it has printed since the last call.
+fn news(process: HostProcess, edit seen: Size, time: Duration = 3s) -> Text {
+  wait(time)
+  printed = process.stdout()
+  copy printed[replace(edit seen, printed.size)..]
+}
+
+const strip = Sample { columns: 4, rows: 1 }
+const strip_line = "scan id=77 columns=4 rows=1\n"
+const left = "columns=0-1 rows=0-0"
+const right = "columns=2-3 rows=0-0"
+
+test "regions are released as tiles arrive, and withdrawn by a rescan" with scenarios {
+  with_scan("1..1", () => {
+    process = start_command("watch scan --region 2")
+    var seen: Size = 0
+    expect news(process, edit seen) == strip_line
+
+    write(strip.writes(2, 0, 'b') + strip.writes(1, 0, 'o'))
+    expect news(process, edit seen) == ""
+    write([strip.closing(1, 0, 1)])
+    expect news(process, edit seen) == "release {left} version=3\nrelease {right} version=3\n"
+
+    write([strip.opening(0, 0, 2)])
+    expect news(process, edit seen) == "withdraw {left}\n"
+    write([strip.closing(0, 0, 2)])
+    expect news(process, edit seen) == "release {left} version=4\n"
+
+    write(strip.writes(3, 0, '2'))
+    expect news(process, edit seen) == "withdraw {right}\nrelease {right} version=4\n"
+    expect news(process, edit seen, 1m) == "" and process.stderr() == ""
+
+    expect run_command("watch scan --region 2 --once").stdout
+      == "{strip_line}release {left} version=4\nrelease {right} version=4\n"
+  })
+}
+
+type Loss = removed | replaced | cut_short | new_scan | header_erased
+
+test "everything is withdrawn if the scan is lost" with scenarios {
+  with_scan("111.", () => {
+    process = start_command("watch scan --region 2")
+    var seen: Size = 0
+    expect news(process, edit seen) == "{strip_line}release {left} version=3\n"
+
+    match each(Loss.all) {
+      :removed => remove_file("scan")
+      :replaced => main_host().run_function(() => {
+        io.save("scan", file_of("111.")) catch e { panic("the save failed: {e}") }
+      })
+      :cut_short => main_host().run_function(() => {
+        io.open_to_write("scan").resize(300) catch e { panic("the resize failed: {e}") }
+      })
+      :new_scan => write([Write { at: 0, bytes: Sample { ..strip, id: 78 }.blank_file() }])
+      :header_erased => write([Write { at: 0, bytes: List.filled(28, 0) }])
+    }
+
+    expect news(process, edit seen) == "withdraw {left}\n" and process.exit_code() == 1
+    expect process.stderr() == "tiles: scan: the scan was removed, replaced or cut short\n"
+  })
+}
+
+test "a watcher that starts first waits for the microscope to set the file up" with scenarios {
+  with_scan(".", () => {
+    remove_file("scan")
+    process = start_command("watch scan --region 2")
+    var seen: Size = 0
+    whole = file_of("111.")
+    for size in [0, 10, 28] {
+      expect news(process, edit seen) == ""
+      write([Write { at: 0, bytes: whole[..size] }])
+    }
+
+    expect news(process, edit seen) == ""
+    write([Write { at: 0, bytes: whole }])
+    expect news(process, edit seen) == "{strip_line}release {left} version=3\n"
+    expect process.stderr() == """
+      tiles: waiting for scan: it doesn't exist yet
+      tiles: waiting for scan: it has no header yet
+      tiles: waiting for scan: its header is incomplete or damaged
+      tiles: waiting for scan: it's shorter than its header says
+
+      """
+
+    write_file("other", "hello")
+    expect run_command("watch other") == failure("other: it isn't a scan file")
   })
 }
