@@ -11,7 +11,7 @@ import ./layout { HeaderProblem, Side }
 import ./progress
 import ./regions { Region }
 import ./scan_file { ScanFile, ScanGone }
-import ./watcher
+import ./watcher { Alarm }
 
 // Finds the finished tiles in a scan file that a microscope is filling.
 data Options { command: Command }
@@ -37,6 +37,7 @@ fn watch(path: Path, options: WatchOptions) {
 
   all_regions = regions.partition(scan.layout.columns, scan.layout.rows, options.region)
   var before = Grid.empty(scan.layout.columns, scan.layout.rows)
+  var alarm = if options.once { none } else { some(Alarm.start(path, options.poll)) }
   loop {
     after = scan.look() catch e {
       // Nothing that was released can be vouched for any more.
@@ -46,7 +47,8 @@ fn watch(path: Path, options: WatchOptions) {
 
     announce(all_regions, before, after)
     before = after
-    if options.once or not watcher.wait(options.poll) { return }
+    edit waker = alarm else return
+    if not waker.wait() { return }
   }
 }
 

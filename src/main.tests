@@ -152,3 +152,37 @@ test "a watcher that starts first waits for the microscope to set the file up" w
     expect run_command("watch other") == failure("other: it isn't a scan file")
   })
 }
+
+test "a change event brings a look long before the next poll" with scenarios {
+  with_scan("11..", () => {
+    process = start_command("watch scan --region 2 --poll 1h")
+    var seen: Size = 0
+    expect news(process, edit seen) == strip_line
+    write(strip.writes(2, 0, '1'))
+    expect news(process, edit seen, 100ms) == "release {left} version=3\n"
+  })
+}
+
+test "a write that sends no event is found by the next poll" with scenarios {
+  with_scan("11..", () => {
+    process = start_command("watch scan --region 2 --poll 1m")
+    var seen: Size = 0
+    expect news(process, edit seen) == strip_line
+    main_host().edit_disk(disk => disk.files["scan"] = file_of("111."))
+    expect news(process, edit seen, 50s) == ""
+    expect news(process, edit seen, 10s) == "release {left} version=3\n"
+  })
+}
+
+test "the watcher polls if the system has run out of watches" with scenarios {
+  with_scan("11..", () => {
+    main_host().edit_disk(disk => disk.max_watches = 0)
+    process = start_command("watch scan --region 2")
+    var seen: Size = 0
+    expect news(process, edit seen) == strip_line
+    write(strip.writes(2, 0, '1'))
+    expect news(process, edit seen) == "release {left} version=3\n"
+    expect process.stderr()
+      == "tiles: change events aren't available, so the file is only read every 2s\n"
+  })
+}

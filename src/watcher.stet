@@ -2,10 +2,14 @@
 import io
 import system
 import tasks
+import unix { Watcher }
 import ./layout { HeaderProblem }
 import ./scan_file { ScanFile }
 
 const open_retry = 100ms
+
+// A microscope's writes come in bursts. This pause between looks lets one look cover many of them.
+const rest = 20ms
 
 // Opens the scan, and first waits for the microscope to set its file up if it hasn't yet.
 pub fn open_when_ready(path: Path) -> ScanFile {
@@ -31,5 +35,41 @@ pub fn open_when_ready(path: Path) -> ScanFile {
   }
 }
 
-// Returns true when it's time to look again, or false if the task was canceled.
-pub fn wait(poll: Duration) -> Bool { tasks.sleep(poll) is :woke }
+// Wakes the watcher when the file changes. An event doesn't say which bytes changed, and Linux
+// sends none for a write through a mapping or from another machine, so it also wakes at an
+// interval.
+pub type Alarm { events: Watcher?, poll: Duration }
+
+// Call this before the first look, or a write just after that look would have no event.
+pub fn Alarm.start(path: Path, poll: Duration) -> Alarm {
+  if Watch.open() is :ok(events) and Watch.add(events, path) is :ok(_) {
+    return Alarm { events, poll }
+  }
+
+  warn_of_no_events(poll)
+  Alarm { events: none, poll }
+}
+
+// Returns true when it's time to look again, or false if the task was canceled. Events are taken
+// only here, so one that arrives during a look always leads to another.
+pub fn Alarm.wait(edit self) -> Bool {
+  events = @events else return tasks.sleep(@poll) is :woke
+  outcome = tasks.limit_waits(@poll, () => {
+    _ = tasks.sleep(rest)
+    Watch.read(events)
+  })
+
+  match outcome {
+    :ok(_) | :timed_out | :canceled => {}
+    :failed(_) | :malformed => {
+      warn_of_no_events(@poll)
+      @events = none
+    }
+  }
+
+  not tasks.is_canceled()
+}
+
+fn warn_of_no_events(poll: Duration) {
+  Log.line("tiles: change events aren't available, so the file is only read every {poll}")
+}
