@@ -14,7 +14,10 @@ import ./scan_file { ScanFile, ScanGone }
 import ./watcher { Alarm }
 
 // Finds the finished tiles in a scan file that a microscope is filling.
-data Options { command: Command }
+data Options {
+  no_holes: Bool,  // read every stamp, without asking where the file's holes are
+  command: Command,
+}
 
 type Command =
   | watch(file: cli.File, WatchOptions)  // release and withdraw regions for stitching
@@ -31,8 +34,13 @@ type Interval = Duration where it > 0s, "has to be more than zero"
 Options is cli.Cli { command as "COMMAND" }
 WatchOptions is cli.Cli { region as "--region TILES", poll as "--poll DURATION" }
 
-fn watch(path: Path, options: WatchOptions) {
-  scan = if options.once { ScanFile.open(path) } else { watcher.open_when_ready(path) }
+fn watch(path: Path, uses_holes: Bool, options: WatchOptions) {
+  scan = if options.once {
+    ScanFile.open(path, uses_holes)
+  } else {
+    watcher.open_when_ready(path, uses_holes)
+  }
+
   io.write_stdout(feed.first_line(scan.layout))
 
   all_regions = regions.partition(scan.layout.columns, scan.layout.rows, options.region)
@@ -56,7 +64,9 @@ fn announce(all_regions: [Region], before: Grid, after: Grid) {
   io.write_stdout(feed.lines(regions.changes(all_regions, before, after), after))
 }
 
-fn show_map(path: Path) { io.write_stdout(progress.draw(ScanFile.open(path).look())) }
+fn show_map(path: Path, uses_holes: Bool) {
+  io.write_stdout(progress.draw(ScanFile.open(path, uses_holes).look()))
+}
 
 // Runs a command on a scan file, reports any failure, and returns the exit code.
 fn run_on(path: Path, command: fn(Path) fails HeaderProblem | ScanGone | io.Error) -> u8 {
@@ -75,8 +85,9 @@ fn run_on(path: Path, command: fn(Path) fails HeaderProblem | ScanGone | io.Erro
 
 fn main() -> u8 {
   arguments = cli.read<Options>("tiles") catch e { return cli.report(e) }
+  uses_holes = not arguments.no_holes
   match arguments.command {
-    :watch(file, options) => run_on(file.path(), path => watch(path, options))
-    :map(file) => run_on(file.path(), show_map)
+    :watch(file, options) => run_on(file.path(), path => watch(path, uses_holes, options))
+    :map(file) => run_on(file.path(), path => show_map(path, uses_holes))
   }
 }

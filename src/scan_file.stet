@@ -2,18 +2,20 @@
 import file_details
 import io
 import ./grid { Grid }
+import ./holes { Cursor, Extent, Probe }
 import ./layout { HeaderProblem, Layout, Position, header_size, stamp_size }
 import ./stamps { End, Owner, Pass }
 
-pub type ScanFile { path: Path, file: io.File, pub readonly layout: Layout }
+pub type ScanFile { path: Path, file: io.File, probe: Probe?, pub readonly layout: Layout }
 
 // The path no longer leads to the scan that was opened.
 pub data ScanGone {}
 
-pub fn ScanFile.open(path: Path) -> ScanFile {
+pub fn ScanFile.open(path: Path, uses_holes: Bool) -> ScanFile {
   file = file_details.open_regular_file(path)
   layout = read_layout(file)
-  ScanFile { path, file, layout }
+  probe = if uses_holes { holes.open_probe(path, file.stat()) } else { none }
+  ScanFile { path, file, probe, layout }
 }
 
 fn read_layout(file: io.File) -> Layout {
@@ -23,7 +25,7 @@ fn read_layout(file: io.File) -> Layout {
 }
 
 pub fn ScanFile.look(self) -> Grid {
-  grid = @survey()
+  grid = @survey(from => holes.next_data(@probe, from))
 
   // This comes last, so that it also catches a file that was swapped during the survey.
   if not @is_still_there() { fail ScanGone {} }
@@ -36,18 +38,31 @@ fn ScanFile.is_still_there(self) -> Bool {
   named.is_same_file(@file.stat()) and layout == @layout
 }
 
-fn ScanFile.survey(self) -> Grid {
-  var grid = Grid.empty(@layout.columns, @layout.rows)
+// Holes only save reads: a stamp that's in one would have read as zeros. Whether the pixels are
+// allocated is never asked, since a black tile's needn't be, and an unfinished tile's may be.
+fn ScanFile.survey(self, next_data: fn(Int) -> Extent?) -> Grid {
+  var grid = Grid.empty(@layout.columns, @layout.rows), cursor = Cursor.new()
   for row in 0..@layout.rows {
     for column in 0..@layout.columns {
       tile = Position { column, row }
-      opening = @read_stamp(tile, :opening)
-      closing = @read_stamp(tile, :closing)
+      opening = @find_stamp(tile, :opening, edit cursor, next_data)
+      closing = @find_stamp(tile, :closing, edit cursor, next_data)
       grid.set(tile, stamps.judge(opening, closing))
     }
   }
 
   grid
+}
+
+fn ScanFile.find_stamp(
+  self,
+  tile: Position,
+  end: End,
+  edit cursor: Cursor,
+  next_data: fn(Int) -> Extent?,
+) -> Pass? {
+  if cursor.is_hole(@stamp_offset(tile, end), stamp_size, next_data) { return none }
+  @read_stamp(tile, end)
 }
 
 fn ScanFile.read_stamp(self, tile: Position, end: End) -> Pass? {

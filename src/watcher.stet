@@ -12,12 +12,12 @@ const open_retry = 100ms
 const rest = 20ms
 
 // Opens the scan, and first waits for the microscope to set its file up if it hasn't yet.
-pub fn open_when_ready(path: Path) -> ScanFile {
+pub fn open_when_ready(path: Path, uses_holes: Bool) -> ScanFile {
   var last_reason = ""
   loop {
     var reason = ""
     {
-      return ScanFile.open(path)
+      return ScanFile.open(path, uses_holes)
     } catch e {
       reason = match e {
         HeaderProblem(problem) if problem.may_pass => copy problem.message

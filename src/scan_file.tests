@@ -1,0 +1,60 @@
+import system { FakeDisk }
+import ./samples { file_of }
+import ./stamps { Tile }
+
+with Fs, Disk, FileInfo, FileControl = FakeDisk.new()
+
+table Kind  | symbol: Str | expected: Tile {
+  untouched | "."         | :empty
+  no_stamps | "p"         | :empty
+  leftover  | "x"         | :empty
+  begun     | "o"         | :unfinished
+  in_rescan | "r"         | :unfinished
+  black     | "b"         | :finished(1)
+  complete  | "1"         | :finished(1)
+  rescanned | "2"         | :finished(2)
+}
+
+type BlockSize = Int where 1 <= it <= 200
+
+// Answers as a file system would if each block of zeros were a hole.
+fn next_data_in(contents: [u8], block_size: BlockSize, from: Int) -> Extent? {
+  blocks = contents.chunks(block_size).map(block => block.any(byte => byte != 0))
+  var start = from
+  while start < contents.size and not blocks[start / block_size] { start += 1 }
+  if start >= contents.size { return none }
+
+  var end = start
+  while end < contents.size and blocks[end / block_size] { end += 1 }
+  Extent { start, end }
+}
+
+fn open_scan(picture: Str) -> ScanFile {
+  Fs.files["scan"] = file_of(picture)
+  ScanFile.open("scan", false)
+}
+
+test "every kind of tile is found, with no holes or with holes of any size" (
+  kinds: [[Kind; 4]; 3],
+  block_size: BlockSize,
+) {
+  picture = kinds.map(row => row.map(kind => kind.symbol).join("")).join(" ")
+  scan = open_scan(picture)
+  contents = file_of(picture)
+  grid = scan.look()
+  for row in 0..3 {
+    for column in 0..4 { expect grid.at(column, row) == kinds[row][column].expected }
+  }
+
+  expect scan.survey(from => next_data_in(contents, block_size, from)) == grid
+}
+
+test "a stamp that's in a hole isn't read" {
+  picture = "........ ...b.... ........"
+  scan = open_scan(picture)
+  contents = file_of(picture)
+  reads_before = Disk.read_at_yielding.calls.size
+  grid = scan.survey(from => next_data_in(contents, 1, from))
+  expect grid.at(3, 1) == :finished(1)
+  expect Disk.read_at_yielding.calls.size == reads_before + 2
+}

@@ -1,0 +1,70 @@
+#!/usr/bin/env python3
+"""The same tiles give the same results however the file is allocated, and holes save reads."""
+import os
+import random
+import subprocess
+
+from scans import Scan, run
+
+COLUMNS, ROWS = 24, 16
+
+
+def fill(scan):
+    """Scans the same tiles each time, and returns the map that they should give."""
+    rng, picture = random.Random(1), ""
+    for row in range(ROWS):
+        for column in range(COLUMNS):
+            kind = rng.choice("#bR" if row < 6 else "#bRorp....")
+            if kind in "#bRr":
+                scan.tile(column, row, is_black=kind == "b")
+            if kind == "R":
+                scan.tile(column, row, 2)
+            if kind in "or":
+                scan.begin(column, row, 2)
+            if kind == "p":
+                scan.paint(column, row)
+            picture += {"b": "#", "r": "o", "p": "."}.get(kind, kind)
+        picture += "\n"
+    return picture
+
+
+def refusing_holes():
+    """Returns an environment in which lseek fails as it does on a system without SEEK_DATA."""
+    source = "#include <errno.h>\n" + "".join(
+        f"long {name}() {{ errno = EINVAL; return -1; }}\n" for name in ["lseek", "lseek64"]
+    )
+    compile_it = ["cc", "-shared", "-fPIC", "-xc", "-", "-o", "refuse.so"]
+    subprocess.run(compile_it, input=source, text=True, check=True)
+    return {**os.environ, "LD_PRELOAD": os.path.abspath("refuse.so")}
+
+
+refusing = refusing_holes()
+
+# With the second size, slots drift across the edges of blocks, and some stamps straddle one.
+for pixel_bytes in [100, 3 * 4096 - 41, 65536]:
+    feeds = set()
+    for allocation in ["sparse", "reserved", "zeros", "junk"]:
+        scan = Scan(f"{allocation}-{pixel_bytes}", COLUMNS, ROWS, pixel_bytes)
+        if allocation == "reserved":
+            os.posix_fallocate(scan.file, 0, scan.size)
+        if allocation in ["zeros", "junk"]:
+            scan.write(28, (b"\0" if allocation == "zeros" else b"\xff") * (scan.size - 28))
+
+        picture = fill(scan)
+        for options, env in [([], None), (["--no-holes"], None), ([], refusing)]:
+            assert run("map", scan.path, *options, env=env)[0].startswith(picture + "\n"), scan.path
+            feeds.add(run("watch", scan.path, "--once", *options, env=env)[0])
+        os.remove(scan.path)
+
+    assert len(feeds) == 1 and feeds.pop().count("release ") >= 6
+
+scan = Scan("mostly-empty", 100, 100, 1 << 20)
+scan.tile(40, 60, is_black=True)
+picture, reads = run("map", scan.path)
+assert "# 1 complete" in picture
+for options, env in [(["--no-holes"], None), ([], refusing)]:
+    same_picture, all_reads = run("map", scan.path, *options, env=env)
+    assert same_picture == picture and all_reads >= 20_000, all_reads
+
+if os.lseek(scan.file, 0, os.SEEK_HOLE) < scan.size:  # This file system reports holes.
+    assert reads < 100, reads

@@ -1,0 +1,54 @@
+"""Writes real scan files for the scripts in this folder, by the format that README.md gives."""
+import os
+import struct
+import subprocess
+import zlib
+
+PROGRAM = os.environ["PROGRAM"]
+
+
+class Scan:
+    def __init__(self, path, columns, rows, pixel_bytes, scan_id=77):
+        self.path, self.columns, self.rows = path, columns, rows
+        self.pixel_bytes, self.scan_id = pixel_bytes, scan_id
+        self.size = self.slot(0, rows)
+        self.file = os.open(path, os.O_RDWR | os.O_CREAT | os.O_EXCL)
+        os.ftruncate(self.file, self.size)
+        header = b"TILESCN1" + struct.pack("<QHHI", scan_id, columns, rows, pixel_bytes)
+        self.write(0, header + struct.pack("<I", zlib.crc32(header)))
+
+    def write(self, at, data):
+        assert os.pwrite(self.file, data, at) == len(data)
+
+    def slot(self, column, row):
+        return 28 + (row * self.columns + column) * (self.pixel_bytes + 40)
+
+    def stamp(self, mark, column, row, number):
+        return mark + struct.pack("<IQHH", number, self.scan_id, column, row)
+
+    def begin(self, column, row, number=1):
+        self.write(self.slot(column, row), self.stamp(b"OPEN", column, row, number))
+
+    def paint(self, column, row):
+        self.write(self.slot(column, row) + 20, b"\xab" * self.pixel_bytes)
+
+    def finish(self, column, row, number=1):
+        at = self.slot(column, row) + 20 + self.pixel_bytes
+        self.write(at, self.stamp(b"DONE", column, row, number))
+
+    def tile(self, column, row, number=1, is_black=False):
+        self.begin(column, row, number)
+        if not is_black:
+            self.paint(column, row)
+        self.finish(column, row, number)
+
+
+def run(*arguments, env=None):
+    """Returns what the program prints, and the number of reads that it made."""
+    process = subprocess.Popen([PROGRAM, *arguments], stdout=subprocess.PIPE, text=True, env=env)
+    output = process.stdout.read()
+    os.waitid(os.P_PID, process.pid, os.WEXITED | os.WNOWAIT)
+    with open(f"/proc/{process.pid}/io") as counters:
+        reads = int(dict(line.split(": ") for line in counters)["syscr"])
+    assert process.wait() == 0, arguments
+    return output, reads
