@@ -24,8 +24,11 @@ fn read_layout(file: io.File) -> Layout {
   Layout.parse(header[..size], file.size())
 }
 
-pub fn ScanFile.look(self) -> Grid {
-  grid = @survey(from => holes.next_data(@probe, from))
+pub fn ScanFile.look(self) -> Grid { @look_with(from => holes.next_data(@probe, from)) }
+
+fn ScanFile.look_with(self, next_data: fn(Int) -> Extent?) -> Grid {
+  var grid = @survey(next_data)
+  @confirm(edit grid)
 
   // This comes last, so that it also catches a file that was swapped during the survey.
   if not @is_still_there() { fail ScanGone {} }
@@ -52,6 +55,19 @@ fn ScanFile.survey(self, next_data: fn(Int) -> Extent?) -> Grid {
   }
 
   grid
+}
+
+// A survey takes time, so it can find one tile finished before a rescan of it begins, and its
+// neighbor finished only after. Reading the opening stamps again rules that out: the tiles that are
+// still in the same pass were all finished at once, when the survey ended.
+fn ScanFile.confirm(self, edit grid: Grid) {
+  for row in 0..@layout.rows {
+    for column in 0..@layout.columns {
+      tile = Position { column, row }
+      :finished(pass) = grid.at(column, row) else continue
+      if @read_stamp(tile, :opening) != pass { grid.set(tile, :unfinished) }
+    }
+  }
 }
 
 fn ScanFile.find_stamp(

@@ -1,5 +1,5 @@
 import system { FakeDisk }
-import ./samples { file_of }
+import ./samples { Sample, file_of }
 import ./stamps { Tile }
 
 with Fs, Disk, FileInfo, FileControl = FakeDisk.new()
@@ -57,4 +57,28 @@ test "a stamp that's in a hole isn't read" {
   grid = scan.survey(from => next_data_in(contents, 1, from))
   expect grid.at(3, 1) == :finished(1)
   expect Disk.read_at_yielding.calls.size == reads_before + 2
+}
+
+// The microscope makes three writes, which fall among the survey's four reads in every possible
+// way.
+test "two tiles that were never finished at the same time aren't both found finished" {
+  pair = Sample { columns: 2, rows: 1 }
+  (rescanned, other) = each((0, 1), (1, 0))
+  scan = open_scan(if rescanned == 0 { "1." } else { ".1" })
+  writes = [pair.opening(rescanned, 0, 2)] + pair.writes(other, 0, 'b')
+  var questions = 0
+  turns = [each(0..4), each(0..4), each(0..4)].sorted()
+  grid = scan.look_with(from => {
+    for index, write in writes {
+      if turns[index] == questions {
+        for at, byte in write.bytes { Fs.files["scan"][write.at + at] = byte }
+      }
+    }
+
+    questions += 1
+    Extent { start: from, end: from + 1 }
+  })
+
+  expect questions == 4
+  expect grid.at(0, 0) is not :finished(_) or grid.at(1, 0) is not :finished(_)
 }
