@@ -10,53 +10,57 @@ import ./grid { Grid }
 import ./layout { HeaderProblem, Side }
 import ./progress
 import ./regions { Region }
-import ./scan_file { ScanFile, ScanGone }
-import ./watcher { Alarm }
+import ./scan_file { ScanGone }
+import ./watcher { Settings }
 
 // Finds the finished tiles in a scan file that a microscope is filling.
-data Options {
-  no_holes: Bool,  // read every stamp, without asking where the file's holes are
-  command: Command,
-}
+data Options { command: Command }
 
 type Command =
   | watch(file: cli.File, WatchOptions)  // release and withdraw regions for stitching
-  | map(file: cli.File)                  // show which tiles are finished
+  | map(file: cli.File, MapOptions)      // show which tiles are finished
 
 data WatchOptions {
-  region: Side = 4,     // the width and height of a region, in tiles
-  poll: Interval = 2s,  // the longest wait between two looks at the file
-  once: Bool,           // look once, and exit
+  region: Side = 4,               // the width and height of a region, in tiles
+  once: Bool,                     // look once, and exit
+  poll: Interval = default_poll,  // the longest wait between two looks at the file
+  no_holes: Bool,                 // read every stamp, without asking where the holes are
+}
+
+data MapOptions {
+  follow: Bool,                   // draw the map again whenever it changes
+  poll: Interval = default_poll,  // the longest wait between two looks at the file
+  no_holes: Bool,                 // read every stamp, without asking where the holes are
 }
 
 type Interval = Duration where it > 0s, "has to be more than zero"
 
 Options is cli.Cli { command as "COMMAND" }
 WatchOptions is cli.Cli { region as "--region TILES", poll as "--poll DURATION" }
+MapOptions is cli.Cli { poll as "--poll DURATION" }
 
-fn watch(path: Path, uses_holes: Bool, options: WatchOptions) {
-  scan = if options.once {
-    ScanFile.open(path, uses_holes)
-  } else {
-    watcher.open_when_ready(path, uses_holes)
+const default_poll = 2s
+const clear_screen = "\x1b[H\x1b[2J"
+
+fn watch(path: Path, options: WatchOptions) {
+  settings = Settings {
+    keeps_watching: not options.once,
+    uses_holes: not options.no_holes,
+    poll: options.poll,
   }
 
+  scan = watcher.open(path, settings)
   io.write_stdout(feed.first_line(scan.layout))
 
   all_regions = regions.partition(scan.layout.columns, scan.layout.rows, options.region)
   var before = Grid.empty(scan.layout.columns, scan.layout.rows)
-  var alarm = if options.once { none } else { some(Alarm.start(path, options.poll)) }
-  loop {
-    after = scan.look() catch e {
-      // Nothing that was released can be vouched for any more.
-      announce(all_regions, before, Grid.empty(before.columns, before.rows))
-      fail e
-    }
-
+  watcher.each_look(scan, settings, after => {
     announce(all_regions, before, after)
     before = after
-    edit waker = alarm else return
-    if not waker.wait() { return }
+  }) catch e {
+    // Nothing that was released can be vouched for any more.
+    announce(all_regions, before, Grid.empty(before.columns, before.rows))
+    fail e
   }
 }
 
@@ -64,8 +68,23 @@ fn announce(all_regions: [Region], before: Grid, after: Grid) {
   io.write_stdout(feed.lines(regions.changes(all_regions, before, after), after))
 }
 
-fn show_map(path: Path, uses_holes: Bool) {
-  io.write_stdout(progress.draw(ScanFile.open(path, uses_holes).look()))
+fn show_map(path: Path, options: MapOptions) {
+  settings = Settings {
+    keeps_watching: options.follow,
+    uses_holes: not options.no_holes,
+    poll: options.poll,
+  }
+
+  redraws = options.follow and Terminal.is_terminal(:output)
+  var shown = ""
+  watcher.each_look(watcher.open(path, settings), settings, grid => {
+    picture = progress.draw(grid)
+    if picture == shown { return }
+
+    separator = if redraws { clear_screen } else if shown.is_empty() { "" } else { "\n" }
+    io.write_stdout("{separator}{picture}")
+    shown = picture
+  })
 }
 
 // Runs a command on a scan file, reports any failure, and returns the exit code.
@@ -85,9 +104,8 @@ fn run_on(path: Path, command: fn(Path) fails HeaderProblem | ScanGone | io.Erro
 
 fn main() -> u8 {
   arguments = cli.read<Options>("tiles") catch e { return cli.report(e) }
-  uses_holes = not arguments.no_holes
   match arguments.command {
-    :watch(file, options) => run_on(file.path(), path => watch(path, uses_holes, options))
-    :map(file) => run_on(file.path(), path => show_map(path, uses_holes))
+    :watch(file, options) => run_on(file.path(), path => watch(path, options))
+    :map(file, options) => run_on(file.path(), path => show_map(path, options))
   }
 }

@@ -186,3 +186,18 @@ test "the watcher polls if the system has run out of watches" with scenarios {
       == "tiles: change events aren't available, so the file is only read every 2s\n"
   })
 }
+
+test "a map that's followed is drawn again only when it changes" with scenarios {
+  with_scan("1o..", () => {
+    process = start_command("map scan --follow")
+    on_terminal = start_command("map scan --follow", has_terminal: true)
+    var seen: Size = 0
+    expect news(process, edit seen).starts_with("#o..\n\n")
+    write([strip.pixels(1, 0)])
+    expect news(process, edit seen) == ""
+    write([strip.closing(1, 0, 1)])
+    expect news(process, edit seen)
+      == "\n##..\n\n. 2 empty   o 0 unfinished   # 2 complete   R 0 rescanned\n"
+    expect on_terminal.terminal_output().count(clear_screen) == 2
+  })
+}

@@ -6,7 +6,12 @@ import ./holes { Cursor, Extent, Probe }
 import ./layout { HeaderProblem, Layout, Position, header_size, stamp_size }
 import ./stamps { End, Owner, Pass }
 
-pub type ScanFile { path: Path, file: io.File, probe: Probe?, pub readonly layout: Layout }
+pub type ScanFile {
+  pub readonly path: Path,
+  file: io.File,
+  probe: Probe?,
+  pub readonly layout: Layout,
+}
 
 // The path no longer leads to the scan that was opened.
 pub data ScanGone {}

@@ -3,6 +3,7 @@ import io
 import system
 import tasks
 import unix { Watcher }
+import ./grid { Grid }
 import ./layout { HeaderProblem }
 import ./scan_file { ScanFile }
 
@@ -11,8 +12,26 @@ const open_retry = 100ms
 // A microscope's writes come in bursts. This pause between looks lets one look cover many of them.
 const rest = 20ms
 
+pub data Settings { keeps_watching: Bool, uses_holes: Bool, poll: Duration }
+
+pub fn open(path: Path, settings: Settings) -> ScanFile {
+  if settings.keeps_watching { return open_when_ready(path, settings.uses_holes) }
+  ScanFile.open(path, settings.uses_holes)
+}
+
+// Passes what each look finds to `handle`, whether or not anything has changed.
+pub fn each_look<E>(scan: ScanFile, settings: Settings, handle: fn(Grid) fails E | io.Error) {
+  if not settings.keeps_watching { return handle(scan.look()) }
+
+  var alarm = Alarm.start(scan.path, settings.poll)
+  loop {
+    handle(scan.look())
+    if not alarm.wait() { return }
+  }
+}
+
 // Opens the scan, and first waits for the microscope to set its file up if it hasn't yet.
-pub fn open_when_ready(path: Path, uses_holes: Bool) -> ScanFile {
+fn open_when_ready(path: Path, uses_holes: Bool) -> ScanFile {
   var last_reason = ""
   loop {
     var reason = ""
@@ -38,10 +57,10 @@ pub fn open_when_ready(path: Path, uses_holes: Bool) -> ScanFile {
 // Wakes the watcher when the file changes. An event doesn't say which bytes changed, and Linux
 // sends none for a write through a mapping or from another machine, so it also wakes at an
 // interval.
-pub type Alarm { events: Watcher?, poll: Duration }
+type Alarm { events: Watcher?, poll: Duration }
 
 // Call this before the first look, or a write just after that look would have no event.
-pub fn Alarm.start(path: Path, poll: Duration) -> Alarm {
+fn Alarm.start(path: Path, poll: Duration) -> Alarm {
   if Watch.open() is :ok(events) and Watch.add(events, path) is :ok(_) {
     return Alarm { events, poll }
   }
@@ -52,7 +71,7 @@ pub fn Alarm.start(path: Path, poll: Duration) -> Alarm {
 
 // Returns true when it's time to look again, or false if the task was canceled. Events are taken
 // only here, so one that arrives during a look always leads to another.
-pub fn Alarm.wait(edit self) -> Bool {
+fn Alarm.wait(edit self) -> Bool {
   events = @events else return tasks.sleep(@poll) is :woke
   outcome = tasks.limit_waits(@poll, () => {
     _ = tasks.sleep(rest)
