@@ -4,6 +4,9 @@ stet 55 sha384:26ddffcae810c9e652173bd82c143449b901fbec22662ef3d37be99e9c436ea6b
 limits src/main.stet
   may read args
 
+limits src/microscope.stet
+  may edit $1
+
 // This only calls lseek on a read-only descriptor. A sandbox would keep the whole program from
 // starting on a kernel that has none, or for a scan in /dev/shm.
 foreign src/holes trusted
