@@ -1,7 +1,9 @@
 """Writes real scan files for the scripts in this folder, by the format that README.md gives."""
 import os
+import select
 import struct
 import subprocess
+import time
 import zlib
 
 PROGRAM = os.environ["PROGRAM"]
@@ -52,3 +54,44 @@ def run(*arguments, env=None):
         reads = int(dict(line.split(": ") for line in counters)["syscr"])
     assert process.wait() == 0, arguments
     return output, reads
+
+
+class Stitcher:
+    """Runs `watch`, and keeps the version of each region that stands released."""
+
+    def __init__(self, *arguments):
+        command = [PROGRAM, "watch", *arguments]
+        self.process = subprocess.Popen(command, stdout=subprocess.PIPE, bufsize=0)
+        self.held, self.withdrawals, self.unread = {}, [], b""
+
+    def __enter__(self):
+        return self
+
+    def __exit__(self, *_):
+        self.process.kill()
+        self.process.wait()
+
+    def take(self, line):
+        verb, *words = line.split()
+        fields = dict(word.split("=") for word in words)
+        region = f"{fields['columns']} {fields['rows']}"
+        if verb == "release":
+            assert region not in self.held, line
+            self.held[region] = int(fields["version"])
+        elif verb == "withdraw":
+            del self.held[region]
+            self.withdrawals.append(region)
+
+    def wait_until(self, condition):
+        deadline = time.monotonic() + 60
+        while not condition():
+            left = max(deadline - time.monotonic(), 0)
+            assert select.select([self.process.stdout], [], [], left)[0], f"stuck at {self.held}"
+            chunk = self.process.stdout.read(1 << 16)
+            assert chunk, f"the watcher ended at {self.held}"
+            *lines, self.unread = (self.unread + chunk).split(b"\n")
+            for line in lines:
+                self.take(line.decode())
+
+    def wait_to_hold(self, regions):
+        self.wait_until(lambda: self.held == regions)

@@ -1,0 +1,30 @@
+#!/usr/bin/env python3
+"""Watches a scan of a million tiles, in a file of a terabyte that's mostly holes."""
+import os
+import time
+
+from scans import Scan, Stitcher, run
+
+scan = Scan("large", 1000, 1000, 1 << 20)
+if os.lseek(scan.file, 0, os.SEEK_HOLE) == scan.size:
+    with open(os.environ["SKIP_FILE"], "w") as reason:
+        reason.write("this file system reports no holes")
+    raise SystemExit
+
+for row in range(900, 1000):
+    for column in range(900, 1000):
+        scan.tile(column, row, is_black=True)
+
+started = time.monotonic()
+picture, reads = run("map", "large")
+print(f"one look took {time.monotonic() - started:.2f} s and {reads} reads")
+assert picture.endswith(". 990000 empty   o 0 unfinished   # 10000 complete   R 0 rescanned\n")
+assert reads < 31_000, reads
+
+with Stitcher("large", "--poll", "1h") as stitcher:
+    stitcher.wait_until(lambda: len(stitcher.held) == 24 * 24)
+    scan.tile(999, 999, 2)
+    stitcher.wait_until(lambda: stitcher.held.get("996-999 996-999") == 26)
+    assert stitcher.withdrawals == ["996-999 996-999"]
+
+os.remove("large")
