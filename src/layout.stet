@@ -78,3 +78,12 @@ pub fn Layout.opening_offset(self, tile: Position) -> Int {
 pub fn Layout.closing_offset(self, tile: Position) -> Int {
   @opening_offset(tile) + stamp_size + @pixel_bytes
 }
+
+// No two tiles share a byte.
+pub proof fn slots_are_apart(layout: Layout, a: Position, b: Position) {
+  require a.column < layout.columns and a.row < layout.rows
+  require b.column < layout.columns and b.row < layout.rows
+  require a.row < b.row or (a.row == b.row and a.column < b.column)
+
+  claim layout.closing_offset(a) + stamp_size <= layout.opening_offset(b)
+}

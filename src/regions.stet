@@ -5,18 +5,69 @@ import ./layout { Coordinate, Side }
 // A rectangle of tiles, which includes all four edges.
 pub data Region { left: Coordinate, top: Coordinate, right: Coordinate, bottom: Coordinate }
 
+// The number of regions that have this tile as one of their own.
+spec fn owners(regions: [Region], column: Int, row: Int) -> Int {
+  regions.count(
+    region => region.left <= column <= region.right and region.top <= row <= region.bottom
+  )
+}
+
+// Whether a tile is at most one step from the region, in any of the eight directions.
+spec fn Region.uses(self, column: Int, row: Int) -> Bool {
+  @left - column <= 1 and column - @right <= 1 and @top - row <= 1 and row - @bottom <= 1
+}
+
+spec fn all_finished(region: Region, grid: Grid) -> Bool {
+  every row in 0..grid.rows {
+    every column in 0..grid.columns {
+      if region.uses(column, row) { grid.at(column, row) is :finished(_) }
+    }
+  }
+}
+
+spec fn all_same(region: Region, before: Grid, after: Grid) -> Bool {
+  every row in 0..min(before.rows, after.rows) {
+    every column in 0..min(before.columns, after.columns) {
+      if region.uses(column, row) { before.at(column, row) == after.at(column, row) }
+    }
+  }
+}
+
 // Cuts a scan into squares, row by row. Those at the right and bottom edges may be smaller.
 pub fn partition(columns: Side, rows: Side, size: Side) -> List<Region> {
-  var regions = List<Region>()
-  for top in 0..rows by size {
-    for left in 0..columns by size {
+  // Each tile is in exactly one region.
+  claim every row in 0..rows {
+    every column in 0..columns { owners(result, column, row) == 1 }
+  }
+
+  var regions = List<Region>(), top = 0
+  while top < rows {
+    invariant every row in 0..rows {
+      every column in 0..columns {
+        owners(regions, column, row) == if row < top { 1 } else { 0 }
+      }
+    }
+
+    var left = 0
+    while left < columns {
+      invariant every row in 0..rows {
+        every column in 0..columns {
+          owners(regions, column, row)
+            == if row < top or (row < top + size and column < left) { 1 } else { 0 }
+        }
+      }
+
       regions.push(Region {
         left,
         top,
         right: min(left + size, columns) - 1,
         bottom: min(top + size, rows) - 1,
       })
+
+      left += size
     }
+
+    top += size
   }
 
   regions
@@ -33,6 +84,8 @@ fn Region.with_border(self, grid: Grid) -> Region {
 }
 
 fn Region.is_ready(self, grid: Grid) -> Bool {
+  claim result == all_finished(self, grid)
+
   used = @with_border(grid)
   for row in used.top..used.bottom + 1 {
     for column in used.left..used.right + 1 {
@@ -46,6 +99,7 @@ fn Region.is_ready(self, grid: Grid) -> Bool {
 // This compares passes, so it also sees a rescan that began and ended between the two looks.
 fn Region.has_changed(self, before: Grid, after: Grid) -> Bool {
   require before.columns == after.columns and before.rows == after.rows
+  claim result == not all_same(self, before, after)
 
   used = @with_border(after)
   for row in used.top..used.bottom + 1 {
@@ -78,6 +132,28 @@ pub data Changes { withdrawn: List<Region>, released: List<Region> }
 // list of them to keep. Before the first look, every tile counts as empty.
 pub fn changes(regions: [Region], before: Grid, after: Grid) -> Changes {
   require before.columns == after.columns and before.rows == after.rows
+
+  // A released region is withdrawn if a tile that it uses has changed, and only then.
+  claim every region: Region {
+    result.withdrawn.has(region)
+      == (regions.has(region)
+        and all_finished(region, before)
+        and not all_same(region, before, after))
+  }
+
+  // A stitcher that held the regions that were ready before now holds those that are ready after.
+  claim every region in regions {
+    all_finished(region, after)
+      == (result.released.has(region)
+        or (all_finished(region, before) and not result.withdrawn.has(region)))
+  }
+
+  // It's never handed a region that isn't ready, or one that it still holds.
+  claim every region in result.released {
+    regions.has(region)
+      and all_finished(region, after)
+      and (result.withdrawn.has(region) or not all_finished(region, before))
+  }
 
   changed = regions.filter(region => region.has_changed(before, after))
   Changes {
