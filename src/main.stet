@@ -7,11 +7,15 @@ import io
 import system
 import ./feed
 import ./grid { Grid }
+import ./holes
 import ./layout { HeaderProblem, Side }
 import ./progress
 import ./regions { Region }
 import ./scan_file { ScanGone }
 import ./watcher { Settings }
+
+// Apart from asking for holes, the watcher only reads files.
+claim never uses files except [files.read, holes.Holes]
 
 // Finds the finished tiles in a scan file that a microscope is filling.
 data Options { command: Command }
