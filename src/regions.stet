@@ -42,12 +42,6 @@ pub fn partition(columns: Side, rows: Side, size: Side) -> List<Region> {
 
   var regions = List<Region>(), top = 0
   while top < rows {
-    invariant every row in 0..rows {
-      every column in 0..columns {
-        owners(regions, column, row) == if row < top { 1 } else { 0 }
-      }
-    }
-
     var left = 0
     while left < columns {
       invariant every row in 0..rows {

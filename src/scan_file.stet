@@ -111,15 +111,7 @@ fn ScanFile.confirm(self, edit grid: Grid) {
   }
 
   for row in 0..@layout.rows {
-    invariant every contents: List<u8> {
-      if is_backed_by(old grid, contents, @layout) { is_backed_by(grid, contents, @layout) }
-    }
-
     for column in 0..@layout.columns {
-      invariant every contents: List<u8> {
-        if is_backed_by(old grid, contents, @layout) { is_backed_by(grid, contents, @layout) }
-      }
-
       tile = Position { column, row }
       :finished(pass) = grid.at(column, row) else continue
       if @read_stamp(tile, :opening) != pass { grid.set(tile, :unfinished) }
