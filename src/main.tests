@@ -201,3 +201,23 @@ test "a map that's followed is drawn again only when it changes" with scenarios 
     expect on_terminal.terminal_output().count(clear_screen) == 2
   })
 }
+
+test "everything is withdrawn if the file can no longer be read" with scenarios {
+  with_scan("111.", () => {
+    process = start_command("watch scan --region 2")
+    var seen: Size = 0
+    expect news(process, edit seen) == "{strip_line}release {left} version=3\n"
+    main_host().edit_disk(disk => disk.denied = ["scan"])
+    expect news(process, edit seen) == "withdraw {left}\n" and process.exit_code() == 1
+  })
+}
+
+test "wiping a tile's stamps withdraws the regions that use it" with scenarios {
+  with_scan("1111", () => {
+    process = start_command("watch scan --region 2")
+    var seen: Size = 0
+    expect news(process, edit seen).count("release") == 2
+    write([Write { at: 0, bytes: file_of("111.") }])
+    expect news(process, edit seen) == "withdraw {right}\n"
+  })
+}
