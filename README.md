@@ -36,7 +36,7 @@ The second program is a stand-in microscope, which takes about ten seconds. Ctrl
 | `--region 4` | watch | Sets the width and height of a region, in tiles |
 | `--once` | watch | Looks once, and exits |
 | `--follow` | map | Draws the map again whenever it changes |
-| `--poll 2s` | both | Looks at least this often, since writes through a mapping or from another machine send no change event |
+| `--poll 2s` | both | Sets the longest wait between looks, since writes through a mapping or from another machine send no change event |
 | `--no-holes` | both | Reads every stamp, as on a file system that can't report holes |
 
 The exit code is 1 if the scan can't be read or is lost, or output fails, and 2 for a wrong command line.
