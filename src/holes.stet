@@ -18,6 +18,23 @@ pub port Holes {
   Probe.next_data(self, from: Int) readonly -> Extent? fails glue.LibraryError
 }
 
+// Whether the file has only zeros from `start` up to `end`, or up to its own end if that's sooner.
+pub spec fn are_zeros(contents: [u8], start: Int, end: Int) -> Bool {
+  every at in 0..contents.size {
+    if start <= at < end { contents[at] == 0 }
+  }
+}
+
+// An answer is truthful if it skips only zeros. It may call anything data.
+spec fn is_truthful(from: Int, answer: Extent?, contents: [u8]) -> Bool {
+  are_zeros(contents, from, answer?.start else contents.size)
+}
+
+// Whether all the answers that cursors have been given are truthful.
+pub spec fn answers_fit(contents: [u8]) -> Bool {
+  every get_answer(from, _) returned answer { is_truthful(from, answer, contents) }
+}
+
 // Returns none if the file can't be probed. That only costs time, as every stamp is then read.
 pub fn open_probe(path: Path, file: io.Stat) -> Probe? {
   Probe.open(grants.readable(path), file.device, file.inode) catch _ { none }
@@ -36,13 +53,36 @@ pub type Cursor { hole_start: Int = 0, data_start: Int = 0, data_end: Int = 0 }
 
 pub fn Cursor.new() -> Cursor { Cursor {} }
 
+pub spec fn Cursor.fits(self, contents: [u8]) -> Bool {
+  are_zeros(contents, @hole_start, @data_start)
+}
+
 // Whether all of these bytes are in a hole, and so are zeros. It calls `ask`, which answers as
 // `next_data` does, only if the last answer doesn't cover them.
 pub fn Cursor.is_hole(edit self, at: Int, size: Size, ask: fn(Int) -> Extent?) -> Bool {
+  // Given truthful answers, it only calls zeros a hole, in whatever order it's asked.
+  claim every contents: List<u8> {
+    if (old self).fits(contents) and answers_fit(contents) {
+      @fits(contents) and (not result or are_zeros(contents, at, at + size))
+    }
+  }
+
+  // It finds the hole that a new answer reports, and later finds it without asking again.
+  claim every get_answer(from, _) returned answer {
+    from == at and result == (at + size <= (answer?.start else Int.max_value()))
+  }
+
+  claim if old @hole_start <= at < old @data_end {
+    get_answer never called and self == old self and result == (at + size <= @data_start)
+  }
+
   if not (@hole_start <= at < @data_end) {
-    found = ask(at) else Extent { start: Int.max_value(), end: Int.max_value() }
+    found = get_answer(at, ask) else Extent { start: Int.max_value(), end: Int.max_value() }
     self = Cursor { hole_start: at, data_start: found.start, data_end: found.end }
   }
 
   at + size <= @data_start
 }
+
+// Always call `ask` through this, so that claims can name its answers.
+fn get_answer(from: Int, ask: fn(Int) -> Extent?) -> Extent? { ask(from) }
