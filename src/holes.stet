@@ -30,6 +30,11 @@ spec fn is_truthful(from: Int, answer: Extent?, contents: [u8]) -> Bool {
   are_zeros(contents, from, answer?.start else contents.size)
 }
 
+// Whether all the file system's answers so far are truthful, as they are if it has given none.
+pub spec fn were_truthful(contents: [u8]) -> Bool {
+  every Probe.next_data(_, from) returned answer { is_truthful(from, answer, contents) }
+}
+
 // Whether all the answers that cursors have been given are truthful.
 pub spec fn answers_fit(contents: [u8]) -> Bool {
   every get_answer(from, _) returned answer { is_truthful(from, answer, contents) }

@@ -4,7 +4,7 @@ import io
 import ./grid { Grid }
 import ./holes { Cursor, Extent, Probe }
 import ./layout { HeaderProblem, Layout, Position, header_size, stamp_size }
-import ./stamps { End, Owner, Pass }
+import ./stamps { End, Owner, Pass, Tile }
 
 pub type ScanFile {
   pub readonly path: Path,
@@ -37,6 +37,36 @@ spec fn is_backed_by(grid: Grid, contents: [u8], layout: Layout) -> Bool {
   }
 }
 
+// Whether `found` is the pass of the tile's stamp at that end, or none if there's no such stamp.
+spec fn is_pass_of(found: Pass?, contents: [u8], layout: Layout, tile: Position, end: End) -> Bool {
+  every pass: Pass {
+    (found == some(pass)) == has_stamp(contents, layout, tile, end, pass)
+  }
+}
+
+// Whether README.md's table gives the tile this state. Its pixels play no part.
+spec fn is_state_of(state: Tile, contents: [u8], layout: Layout, tile: Position) -> Bool {
+  has_no_stamp = every pass: Pass {
+    not has_stamp(contents, layout, tile, :opening, pass)
+      and not has_stamp(contents, layout, tile, :closing, pass)
+  }
+
+  (state is :empty) == has_no_stamp and every pass: Pass {
+    (state == :finished(pass))
+      == (has_stamp(contents, layout, tile, :opening, pass)
+        and has_stamp(contents, layout, tile, :closing, pass))
+  }
+}
+
+// Whether the grid has the right state for every tile of the scan.
+spec fn describes(grid: Grid, contents: [u8], layout: Layout) -> Bool {
+  grid.columns == layout.columns and grid.rows == layout.rows and every row in 0..grid.rows {
+    every column in 0..grid.columns {
+      is_state_of(grid.at(column, row), contents, layout, Position { column, row })
+    }
+  }
+}
+
 pub fn ScanFile.open(path: Path, uses_holes: Bool) -> ScanFile {
   file = file_details.open_regular_file(path)
   layout = read_layout(file)
@@ -52,14 +82,44 @@ fn read_layout(file: io.File) -> Layout {
 
 pub fn ScanFile.look(self) -> Grid {
   claim never uses files except [files.read, holes.Holes]
+
+  // In a file that stays the same, a tile that's found finished has both its stamps, even if the
+  // file system lies about its holes.
   claim every contents: List<u8> {
     if succeeds and io.holds(@file.name, contents) { is_backed_by(result, contents, @layout) }
+  }
+
+  // If it doesn't lie, every tile is found in the state that its stamps give it.
+  claim every contents: List<u8> {
+    if succeeds and io.holds(@file.name, contents) and holes.were_truthful(contents) {
+      describes(result, contents, @layout)
+    }
+  }
+
+  // The cursor is never told of a hole that the file system didn't report.
+  claim every contents: List<u8> {
+    not holes.were_truthful(contents) or holes.answers_fit(contents)
   }
 
   @look_with(from => holes.next_data(@probe, from))
 }
 
+// Only one grid describes a file, so looks that get truthful answers about holes, or none, agree.
+pub proof fn looks_agree(a: Grid, b: Grid, contents: [u8], layout: Layout) {
+  require describes(a, contents, layout) and describes(b, contents, layout)
+
+  claim every row in 0..layout.rows {
+    every column in 0..layout.columns { a.at(column, row) == b.at(column, row) }
+  }
+}
+
 fn ScanFile.look_with(self, next_data: fn(Int) -> Extent?) -> Grid {
+  claim every contents: List<u8> {
+    if succeeds and io.holds(@file.name, contents) and holes.answers_fit(contents) {
+      describes(result, contents, @layout)
+    }
+  }
+
   var grid = @survey(next_data)
   @confirm(edit grid)
 
@@ -81,13 +141,31 @@ fn ScanFile.survey(self, next_data: fn(Int) -> Extent?) -> Grid {
     if succeeds and io.holds(@file.name, contents) { is_backed_by(result, contents, @layout) }
   }
 
+  claim every contents: List<u8> {
+    if succeeds and io.holds(@file.name, contents) and holes.answers_fit(contents) {
+      describes(result, contents, @layout)
+    }
+  }
+
   var grid = Grid.empty(@layout.columns, @layout.rows), cursor = Cursor.new()
   for row in 0..@layout.rows {
     invariant every contents: List<u8> {
       if io.holds(@file.name, contents) { is_backed_by(grid, contents, @layout) }
     }
 
+    invariant every contents: List<u8> {
+      if io.holds(@file.name, contents) and holes.answers_fit(contents) {
+        cursor.fits(contents) and describes_up_to(grid, contents, @layout, 0, row)
+      }
+    }
+
     for column in 0..@layout.columns {
+      invariant every contents: List<u8> {
+        if io.holds(@file.name, contents) and holes.answers_fit(contents) {
+          cursor.fits(contents) and describes_up_to(grid, contents, @layout, column, row)
+        }
+      }
+
       invariant every contents: List<u8> {
         if io.holds(@file.name, contents) { is_backed_by(grid, contents, @layout) }
       }
@@ -102,12 +180,35 @@ fn ScanFile.survey(self, next_data: fn(Int) -> Extent?) -> Grid {
   grid
 }
 
+// Whether the grid is right about the tiles that a survey visits before this one.
+spec fn describes_up_to(
+  grid: Grid,
+  contents: [u8],
+  layout: Layout,
+  next_column: Int,
+  next_row: Int,
+) -> Bool {
+  every row in 0..grid.rows {
+    every column in 0..grid.columns {
+      if row < next_row or (row == next_row and column < next_column) {
+        is_state_of(grid.at(column, row), contents, layout, Position { column, row })
+      }
+    }
+  }
+}
+
 // A survey takes time, so it can find one tile finished before a rescan of it begins, and its
 // neighbor finished only after. Reading the opening stamps again rules that out: the tiles that are
 // still in the same pass were all finished at once, when the survey ended.
 fn ScanFile.confirm(self, edit grid: Grid) {
   claim every contents: List<u8> {
     if is_backed_by(old grid, contents, @layout) { is_backed_by(grid, contents, @layout) }
+  }
+
+  claim every contents: List<u8> {
+    if succeeds and io.holds(@file.name, contents) and is_backed_by(old grid, contents, @layout) {
+      identical(grid, old grid)
+    }
   }
 
   for row in 0..@layout.rows {
@@ -126,6 +227,15 @@ fn ScanFile.find_stamp(
   edit cursor: Cursor,
   next_data: fn(Int) -> Extent?,
 ) -> Pass? {
+  claim every contents: List<u8> {
+    if succeeds
+        and io.holds(@file.name, contents)
+        and holes.answers_fit(contents)
+        and (old cursor).fits(contents) {
+      cursor.fits(contents) and is_pass_of(result, contents, @layout, tile, end)
+    }
+  }
+
   if cursor.is_hole(@stamp_offset(tile, end), stamp_size, next_data) { return none }
   @read_stamp(tile, end)
 }
@@ -133,9 +243,7 @@ fn ScanFile.find_stamp(
 fn ScanFile.read_stamp(self, tile: Position, end: End) -> Pass? {
   claim every contents: List<u8> {
     if succeeds and io.holds(@file.name, contents) {
-      every pass: Pass {
-        (result == some(pass)) == has_stamp(contents, @layout, tile, end, pass)
-      }
+      is_pass_of(result, contents, @layout, tile, end)
     }
   }
 
