@@ -33,6 +33,30 @@ spec fn all_same(region: Region, before: Grid, after: Grid) -> Bool {
   }
 }
 
+// Whether the region is a square of this size, counted from the top left tile, less any part of it
+// that's past the scan's edge.
+spec fn Region.is_square_of(self, columns: Int, rows: Int, size: Side) -> Bool {
+  @left % size == 0
+    and @top % size == 0
+    and @left <= @right < columns
+    and @top <= @bottom < rows
+    and @right - @left + 1 == min(size, columns - @left)
+    and @bottom - @top + 1 == min(size, rows - @top)
+}
+
+// Whether the regions go row by row, from left to right, with none twice.
+spec fn are_in_order(regions: [Region]) -> Bool {
+  every later in 0..regions.size {
+    every earlier in 0..later {
+      regions[earlier].starts_before(regions[later].left, regions[later].top)
+    }
+  }
+}
+
+spec fn Region.starts_before(self, column: Int, row: Int) -> Bool {
+  @top < row or (@top == row and @left < column)
+}
+
 // Cuts a scan into squares, row by row. Those at the right and bottom edges may be smaller.
 pub fn partition(columns: Side, rows: Side, size: Side) -> List<Region> {
   // Each tile is in exactly one region.
@@ -40,10 +64,18 @@ pub fn partition(columns: Side, rows: Side, size: Side) -> List<Region> {
     every column in 0..columns { owners(result, column, row) == 1 }
   }
 
+  claim every region in result { region.is_square_of(columns, rows, size) }
+  claim are_in_order(result)
+
   var regions = List<Region>(), top = 0
   while top < rows {
+    invariant top % size == 0
+    invariant every region in regions { region.top < top }
+
     var left = 0
     while left < columns {
+      invariant left % size == 0
+      invariant every region in regions { region.starts_before(left, top) }
       invariant every row in 0..rows {
         every column in 0..columns {
           owners(regions, column, row)
@@ -147,6 +179,11 @@ pub fn changes(regions: [Region], before: Grid, after: Grid) -> Changes {
     regions.has(region)
       and all_finished(region, after)
       and (result.withdrawn.has(region) or not all_finished(region, before))
+  }
+
+  // Each list goes row by row, so no region is withdrawn twice or released twice.
+  claim if are_in_order(regions) {
+    are_in_order(result.withdrawn) and are_in_order(result.released)
   }
 
   changed = regions.filter(region => region.has_changed(before, after))
