@@ -1,6 +1,6 @@
 // Which regions can be stitched, and how that changes from one look at the file to the next.
 import ./grid { Grid }
-import ./layout { Coordinate, Side }
+import ./layout { Coordinate, Position, Side }
 
 // A rectangle of tiles, which includes all four edges.
 pub data Region { left: Coordinate, top: Coordinate, right: Coordinate, bottom: Coordinate }
@@ -55,6 +55,16 @@ spec fn are_in_order(regions: [Region]) -> Bool {
 
 spec fn Region.starts_before(self, column: Int, row: Int) -> Bool {
   @top < row or (@top == row and @left < column)
+}
+
+// A tile's pass, or 0 if it isn't finished or the region doesn't use it.
+spec fn used_pass(region: Region, grid: Grid, column: Int, row: Int) -> Int {
+  is_used = 0 <= column < grid.columns and 0 <= row < grid.rows and region.uses(column, row)
+  if is_used and grid.at(column, row) is :finished(pass) { Int(pass) } else { 0 }
+}
+
+spec fn passes_in_row(region: Region, grid: Grid, row: Int) -> Int {
+  range_list(0, grid.columns).sum(column => used_pass(region, grid, column, row))
 }
 
 // Cuts a scan into squares, row by row. Those at the right and bottom edges may be smaller.
@@ -140,15 +150,79 @@ fn Region.has_changed(self, before: Grid, after: Grid) -> Bool {
 // The sum of the passes of the finished tiles that a region uses. Every rescan raises it, and it
 // depends only on the file, so it stays the same when the watcher restarts.
 pub fn Region.version(self, grid: Grid) -> Int {
+  claim result == range_list(0, grid.rows).sum(row => passes_in_row(self, grid, row))
+
   used = @with_border(grid)
   var total = 0
   for row in used.top..used.bottom + 1 {
+    invariant total == range_list(0, row).sum(above => passes_in_row(self, grid, above))
+
+    spec in_rows_above = total
     for column in used.left..used.right + 1 {
+      invariant total
+        == in_rows_above + range_list(0, column).sum(earlier => used_pass(self, grid, earlier, row))
+
       if grid.at(column, row) is :finished(pass) { total += pass }
     }
   }
 
   total
+}
+
+// A region's version rises if a tile that it uses has gone on to a later pass, and none has gone
+// back.
+pub proof fn rescan_raises_version(region: Region, before: Grid, after: Grid, tile: Position) {
+  require before.columns == after.columns and before.rows == after.rows
+  require tile.column < after.columns
+    and tile.row < after.rows
+    and region.uses(tile.column, tile.row)
+  require before.at(tile.column, tile.row) != after.at(tile.column, tile.row)
+  require every row in 0..after.rows {
+    every column in 0..after.columns {
+      if region.uses(column, row) {
+        before.at(column, row) is :finished(was)
+          and after.at(column, row) is :finished(now)
+          and was <= now
+      }
+    }
+  }
+
+  claim region.version(before) < region.version(after)
+
+  sum_rises(
+    after.columns,
+    tile.column,
+    column => used_pass(region, before, column, tile.row),
+    column => used_pass(region, after, column, tile.row),
+  )
+
+  sum_rises(
+    after.rows,
+    tile.row,
+    row => passes_in_row(region, before, row),
+    row => passes_in_row(region, after, row),
+  )
+}
+
+// A sum rises if one of its terms does, and none falls.
+proof fn sum_rises(count: Int, risen: Int, before: fn(Int) -> Int, after: fn(Int) -> Int) {
+  require 0 <= risen < count and before(risen) < after(risen)
+  require every at in 0..count { before(at) <= after(at) }
+
+  claim range_list(0, count).sum(before) < range_list(0, count).sum(after)
+
+  terms = range_list(0, count)
+  sum_without(terms, risen, before)
+  sum_without(terms, risen, after)
+  sum_le(terms.without(risen), before, after)
+}
+
+// Tiles that a region doesn't use have no effect on its version.
+pub proof fn same_tiles_keep_version(region: Region, before: Grid, after: Grid) {
+  require before.columns == after.columns and before.rows == after.rows
+  require all_same(region, before, after)
+
+  claim region.version(before) == region.version(after)
 }
 
 // A region can be in both lists, so the withdrawals have to be applied first.
