@@ -48,6 +48,9 @@ class Scan:
 def run(*arguments, env=None):
     """Returns what the program prints, and the number of reads that it made."""
     process = subprocess.Popen([PROGRAM, *arguments], stdout=subprocess.PIPE, text=True, env=env)
+    if not select.select([process.stdout], [], [], 60)[0]:
+        process.kill()
+        raise TimeoutError(arguments)
     output = process.stdout.read()
     os.waitid(os.P_PID, process.pid, os.WEXITED | os.WNOWAIT)
     with open(f"/proc/{process.pid}/io") as counters:
