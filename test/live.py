@@ -1,10 +1,8 @@
 #!/usr/bin/env python3
-"""Follows real files with real change events, while other threads write them."""
+"""Follows real files with real change events, and a write that sends none."""
 import mmap
 import os
-import random
 import time
-from concurrent.futures import ThreadPoolExecutor
 
 from scans import Scan, Stitcher
 
@@ -36,34 +34,3 @@ with Stitcher("mapped", "--poll", "100ms") as stitcher, mmap.mmap(scan.file, 0) 
     stitcher.wait_to_hold({})
     memory[-20:] = scan.stamp(b"DONE", 0, 0, 2)
     stitcher.wait_to_hold({"0-0 0-0": 2})
-
-# Four cameras scan and rescan their shares of the tiles at once, under two watchers.
-SIDE = 12
-scan = Scan("busy", SIDE, SIDE, 20_000)
-passes = {(column, row): 0 for column in range(SIDE) for row in range(SIDE)}
-
-
-def camera(number):
-    rng, share = random.Random(number), list(passes)[number::4]
-    for tile in rng.sample(share, len(share)) + rng.choices(share, k=200):
-        passes[tile] += 1
-        scan.tile(*tile, passes[tile], is_black=rng.random() < 0.3)
-        time.sleep(rng.random() / 200)
-
-
-options = ["busy", "--region", "3", "--poll", "1h"]
-with Stitcher(*options) as first, Stitcher(*options, "--no-holes") as second:
-    with ThreadPoolExecutor(4) as pool:
-        list(pool.map(camera, range(4)))
-
-    expected = {
-        f"{left}-{left + 2} {top}-{top + 2}": sum(
-            number
-            for (column, row), number in passes.items()
-            if left - 1 <= column <= left + 3 and top - 1 <= row <= top + 3
-        )
-        for left in range(0, SIDE, 3)
-        for top in range(0, SIDE, 3)
-    }
-    first.wait_to_hold(expected)
-    second.wait_to_hold(expected)

@@ -79,22 +79,33 @@ class Stitcher:
         fields = dict(word.split("=") for word in words)
         region = f"{fields['columns']} {fields['rows']}"
         if verb == "release":
-            assert region not in self.held, line
-            self.held[region] = int(fields["version"])
+            self.release(region, int(fields["version"]))
         elif verb == "withdraw":
-            del self.held[region]
-            self.withdrawals.append(region)
+            self.withdraw(region)
+
+    def release(self, region, version):
+        assert region not in self.held, f"{region} was released twice"
+        self.held[region] = version
+
+    def withdraw(self, region):
+        del self.held[region]
+        self.withdrawals.append(region)
+
+    def read(self, seconds):
+        """Takes the next lines, or returns False if nothing is printed in that time."""
+        if not select.select([self.process.stdout], [], [], seconds)[0]:
+            return False
+        chunk = self.process.stdout.read(1 << 16)
+        assert chunk, f"the watcher ended at {self.held}"
+        *lines, self.unread = (self.unread + chunk).split(b"\n")
+        for line in lines:
+            self.take(line.decode())
+        return True
 
     def wait_until(self, condition):
         deadline = time.monotonic() + 60
         while not condition():
-            left = max(deadline - time.monotonic(), 0)
-            assert select.select([self.process.stdout], [], [], left)[0], f"stuck at {self.held}"
-            chunk = self.process.stdout.read(1 << 16)
-            assert chunk, f"the watcher ended at {self.held}"
-            *lines, self.unread = (self.unread + chunk).split(b"\n")
-            for line in lines:
-                self.take(line.decode())
+            assert self.read(max(deadline - time.monotonic(), 0)), f"stuck at {self.held}"
 
     def wait_to_hold(self, regions):
         self.wait_until(lambda: self.held == regions)
