@@ -11,7 +11,7 @@ import ./holes
 import ./layout { HeaderProblem, Side }
 import ./progress
 import ./regions { Region }
-import ./scan_file { ScanGone }
+import ./scan_file { ScanFile, ScanGone }
 import ./watcher { Settings }
 
 // Apart from asking for holes, the watcher only reads files.
@@ -47,6 +47,27 @@ const default_poll = 2s
 const clear_screen = "\x1b[H\x1b[2J"
 
 fn watch(path: Path, options: WatchOptions) {
+  // The region rules are given squares of the size that was asked for.
+  claim before announce(squares, known, _) {
+    squares == regions.partition(known.columns, known.rows, options.region)
+  }
+
+  // Each announcement starts where the last one ended, unless output has failed. The first starts
+  // from an empty scan.
+  claim before announce(_, known, _) {
+    (announce never called and identical(known, Grid.empty(known.columns, known.rows)))
+      or (last announce(_, _, told) returned _ and identical(known, told))
+      or announce failed _
+  }
+
+  // What each look found is announced before the next look begins.
+  claim before ScanFile.look(_) {
+    ScanFile.look never called
+      or (last ScanFile.look returned found
+        and last announce(_, _, told) returned _
+        and identical(found, told))
+  }
+
   settings = Settings {
     keeps_watching: not options.once,
     uses_holes: not options.no_holes,

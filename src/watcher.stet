@@ -21,6 +21,9 @@ pub fn open(path: Path, settings: Settings) -> ScanFile {
 
 // Passes what each look finds to `handle`, whether or not anything has changed.
 pub fn each_look<E>(scan: ScanFile, settings: Settings, handle: fn(Grid) fails E | io.Error) {
+  // The alarm is set before the first look, or a write just after that look would have no event.
+  claim before ScanFile.look(_) { not settings.keeps_watching or Alarm.start returned _ }
+
   if not settings.keeps_watching { return handle(scan.look()) }
 
   var alarm = Alarm.start(scan.path, settings.poll)
@@ -59,7 +62,6 @@ fn open_when_ready(path: Path, uses_holes: Bool) -> ScanFile {
 // interval.
 type Alarm { events: Watcher?, poll: Duration }
 
-// Call this before the first look, or a write just after that look would have no event.
 fn Alarm.start(path: Path, poll: Duration) -> Alarm {
   if Watch.open() is :ok(events) and Watch.add(events, path) is :ok(_) {
     return Alarm { events, poll }
