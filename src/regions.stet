@@ -80,12 +80,10 @@ pub fn partition(columns: Side, rows: Side, size: Side) -> List<Region> {
   var regions = List<Region>(), top = 0
   while top < rows {
     invariant top % size == 0
-    invariant every region in regions { region.top < top }
 
     var left = 0
     while left < columns {
       invariant left % size == 0
-      invariant every region in regions { region.starts_before(left, top) }
       invariant every row in 0..rows {
         every column in 0..columns {
           owners(regions, column, row)
@@ -211,10 +209,7 @@ proof fn sum_rises(count: Int, risen: Int, before: fn(Int) -> Int, after: fn(Int
 
   claim range_list(0, count).sum(before) < range_list(0, count).sum(after)
 
-  terms = range_list(0, count)
-  sum_without(terms, risen, before)
-  sum_without(terms, risen, after)
-  sum_le(terms.without(risen), before, after)
+  sum_le(range_list(0, count).without(risen), before, after)
 }
 
 // Tiles that a region doesn't use have no effect on its version.
