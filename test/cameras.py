@@ -97,8 +97,12 @@ class Camera:
         self.scan.finish(*tile, self.passes[tile])
         time.sleep(self.rng.random() / 200)
 
-    def scan_all(self):
-        for tile in self.rng.sample(self.share, len(self.share)):
+    def scan_all_but_one(self):
+        """One tile's first pass lacks just its closing stamp, while the others are finished."""
+        self.open_tile, *others = self.rng.sample(self.share, len(self.share))
+        self.begin(self.open_tile)
+        self.scan.paint(*self.open_tile)
+        for tile in others:
             self.expose(tile)
 
     def rescan_and_stall(self):
@@ -132,7 +136,7 @@ def run_together(job, cameras, stitchers):
 busy = RecordedScan("busy", SIDE, SIDE, 20_000)
 all_cameras = [Camera(busy, number) for number in range(CAMERAS)]
 with CheckingStitcher(busy) as first, CheckingStitcher(busy, "--no-holes") as second:
-    for step in [Camera.scan_all, *[Camera.rescan_and_stall] * ROUNDS, Camera.resume]:
+    for step in [Camera.scan_all_but_one, *[Camera.rescan_and_stall] * ROUNDS, Camera.resume]:
         run_together(step, all_cameras, [first, second])
 
     assert first.held.keys() == second.held.keys() == TILES_USED.keys()
