@@ -18,11 +18,12 @@
 ## Other rules
 - Regions are squares counted from the top left tile, and those at the right and bottom edges may be smaller. The edge of the scan needs no border.
 - Each look prints its withdrawals before its releases, and each of those row by row.
-- A region's version is the sum of the passes of the tiles that it uses.
+- A region's version is the sum of the passes of the tiles that it uses. So it can repeat or fall if a wiped tile starts again from pass 1.
 - A tile that's being rescanned shows as unfinished. One whose stamps are wiped is empty again, and its regions are withdrawn.
 - A rescan that reuses the number of the tile's finished pass can't be seen.
 - `watch` and `map --follow` wait for a file that's missing, has no valid header yet or is shorter than its header says, and give the reason on standard error. `watch --once` and plain `map` exit with 1. A file of another kind is always refused.
 - If the file is removed, renamed, replaced, cut short, given another header or can't be read, `watch` withdraws every released region and exits with 1.
+- Watching may update the file's access time, as any read does.
 - A signal ends the watcher without withdrawing anything.
 - If change events aren't available, the watcher says so once and polls. If holes aren't, it silently reads every stamp.
 - The stand-in microscope never overwrites a file.

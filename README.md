@@ -66,16 +66,29 @@ A microscope gives each scan a new id. For each tile it writes the opening stamp
 Complete and rescanned tiles are *finished*.
 
 ## What's proved
-- In a file that stays the same during a look, a tile is found finished only if both of its own stamps are there, from one pass of this scan. That holds whatever the file system says about holes. Zeros are never a stamp.
-- Each tile belongs to exactly one region.
-- Given what two looks found, a released region is withdrawn if a tile that it uses has changed, and only then. After the withdrawals and releases, a stitcher that was up to date holds exactly the regions whose own and bordering tiles are finished.
+**Tiles.** These cover a look that succeeds, at a file that stays the same meanwhile, given the header as it was read.
+- A tile is found finished only if both of its own stamps are there, from one pass of this scan. That holds whatever the file system says about holes. Zeros are never a stamp.
+- If all that's reported as a hole is zeros, every tile is found empty, unfinished or finished as the table above says, and in the right pass. So a black tile is found finished, and a look finds the same whether all the holes are reported, or some, or none.
 
-The compiler checks that the watcher's Stet code only reads files. src/holes.c isn't covered by that or by any proof. It opens the file read-only, and asks where the holes are.
+**Regions.** These start from what the looks found, and stop before the lines are printed.
+- Regions are squares of the size that `--region` gives, counted from the top left tile and cut short at the scan's edges. Each tile belongs to exactly one.
+- Between two looks, a released region is withdrawn if a tile that it uses has changed, and only then. After the withdrawals and releases, a stitcher that was up to date holds exactly the regions whose own and bordering tiles are finished. Both lists go row by row, with no region twice.
+- A region's version is the sum of the passes of the tiles that it uses. It rises if one of them has gone on to a later pass and none has gone back, and stays the same if none has changed.
+- `watch` passes each look to these rules before it takes another. Unless output has failed, it passes the previous one along with it, or at first an empty scan.
+
+No proof rules out a panic, or running out of memory.
+
+The compiler checks that the watcher's Stet code only reads files. src/holes.c, which asks where the holes are, isn't covered by that or by any proof. It runs inside the program, so the proofs rely on it leaving the program's memory alone.
+
+## What's checked as it runs
+- The header's checksum and the file's length, and after each look, that the path still leads to the same file with the same header.
+- That src/holes.c has opened the same file as the watcher. If it hasn't, every stamp is read.
 
 ## What's only tested
-- That every finished tile is found, black ones included, and that the results are the same without holes. test/holes.py compares real files that are sparse, reserved or fully written, and also makes `lseek` fail.
-- Looking at a file while it's being written: the tiles that one look finds finished were all finished at the same moment.
-- Change events, polling, the loop that passes each look to the region rules, and withdrawing everything when the scan is lost. test/live.py uses real events and several writers at once.
-- The header, versions, the printed lines and the map.
+- That a look at a sound file succeeds, and that src/holes.c reports only real holes. test/holes.py compares real files that are sparse, reserved or fully written, and also makes `lseek` fail. test/probe.py makes its `open` fail, or lead to another file.
+- That watching leaves a real scan as it was. test/read_only.py compares its bytes, allocation and modification time, and checks that a running watcher has it open only for reading.
+- Looking at a file while it's being written: the tiles that one look finds finished were all finished at the same moment. test/cameras.py checks each release and withdrawal, as it arrives, against what four cameras have written so far.
+- That change events and polling notice every change, and that everything is withdrawn when the scan is lost. test/live.py uses real events.
+- Reading the header, the letters that mark a stamp, the printed lines and the map.
 
 No test uses a network file system.
