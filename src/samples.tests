@@ -8,6 +8,9 @@ const slot_size = 20 + pixel_bytes + 20
 // Bytes for a microscope to write at an offset.
 pub data Write { at: Int, bytes: List<u8> }
 
+// Returns a write of zeros over the same bytes.
+pub fn Write.wiped(self) -> Write { Write { at: @at, bytes: List.filled(@bytes.size, 0) } }
+
 pub data Sample { columns: Int, rows: Int, id: u64 = scan_id }
 
 pub fn Sample.blank_file(self) -> List<u8> {

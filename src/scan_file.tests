@@ -1,5 +1,5 @@
 import system { FakeDisk }
-import ./samples { Sample, file_of }
+import ./samples { Sample, Write, file_of }
 import ./stamps { Tile }
 
 with Fs, Disk, FileInfo, FileControl = FakeDisk.new()
@@ -59,15 +59,10 @@ test "a stamp that's in a hole isn't read" {
   expect Disk.read_at_yielding.calls.size == reads_before + 2
 }
 
-// The microscope makes three writes, which fall among the survey's four reads in every possible
-// way.
-test "two tiles that were never finished at the same time aren't both found finished" {
-  pair = Sample { columns: 2, rows: 1 }
-  (rescanned, other) = each((0, 1), (1, 0))
-  scan = open_scan(if rescanned == 0 { "1." } else { ".1" })
-  writes = [pair.opening(rescanned, 0, 2)] + pair.writes(other, 0, 'b')
+// Takes a look while the microscope writes. Each write's turn is the number of stamps that the
+// survey has read by then.
+fn look_during(scan: ScanFile, writes: [Write], turns: [Int]) -> Grid {
   var questions = 0
-  turns = [each(0..4), each(0..4), each(0..4)].sorted()
   grid = scan.look_with(from => {
     for index, write in writes {
       if turns[index] == questions {
@@ -79,6 +74,24 @@ test "two tiles that were never finished at the same time aren't both found fini
     Extent { start: from, end: from + 1 }
   })
 
-  expect questions == 4
+  expect questions == 2 * grid.columns * grid.rows
+  grid
+}
+
+const pair = Sample { columns: 2, rows: 1 }
+
+// The microscope makes three writes, which fall among the survey's four reads in every possible
+// way.
+test "two tiles that were never finished at the same time aren't both found finished" {
+  (rescanned, other) = each((0, 1), (1, 0))
+  scan = open_scan(if rescanned == 0 { "1." } else { ".1" })
+  writes = [pair.opening(rescanned, 0, 2)] + pair.writes(other, 0, 'b')
+  grid = look_during(scan, writes, [each(0..4), each(0..4), each(0..4)].sorted())
   expect grid.at(0, 0) is not :finished(_) or grid.at(1, 0) is not :finished(_)
+}
+
+test "a tile that loses its closing stamp before its neighbor is finished isn't found finished" {
+  writes = [pair.closing(0, 0, 1).wiped()] + pair.writes(1, 0, 'b')
+  grid = look_during(open_scan("1."), writes, [2, 2, 2])
+  expect grid.at(0, 0) == :unfinished and grid.at(1, 0) == :finished(1)
 }
