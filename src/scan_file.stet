@@ -201,6 +201,13 @@ spec fn describes_up_to(
 // neighbor finished only after. Reading the opening stamps again rules that out: the tiles that are
 // still in the same pass were all finished at once, when the survey ended.
 fn ScanFile.confirm(self, edit grid: Grid) {
+  require grid.columns == @layout.columns and grid.rows == @layout.rows
+
+  // Whatever the survey saw, a tile stays finished only if it has both its stamps now.
+  claim every contents: List<u8> {
+    if succeeds and io.holds(@file.name, contents) { is_backed_by(grid, contents, @layout) }
+  }
+
   claim every contents: List<u8> {
     if is_backed_by(old grid, contents, @layout) { is_backed_by(grid, contents, @layout) }
   }

@@ -95,3 +95,49 @@ test "a tile that loses its closing stamp before its neighbor is finished isn't 
   grid = look_during(open_scan("1."), writes, [2, 2, 2])
   expect grid.at(0, 0) == :unfinished and grid.at(1, 0) == :finished(1)
 }
+
+type Action = begin | finish | wipe_opening | wipe_closing
+
+// The passes of a tile's stamps, where 0 stands for no stamp.
+data Stamps { opening: Int = 0, closing: Int = 0 }
+
+// This tries any three writes to two tiles, at any points of the survey.
+test "whatever is written during a look, the tiles found finished were all finished at once" {
+  finished = each(0, 1)
+  scan = open_scan(if finished == 0 { "1." } else { ".1" })
+  var tiles = [Stamps {}; 2], passes = [1, 1]
+  tiles[finished] = Stamps { opening: 1, closing: 1 }
+
+  var moments = List.filled(1, tiles), writes = List<Write>(), turns = List<Int>()
+  for _ in 0..3 {
+    column = each(0, 1)
+    match each(Action.all) {
+      :begin => {
+        passes[column] += 1
+        tiles[column].opening = passes[column]
+        writes.push(pair.opening(column, 0, passes[column]))
+      }
+      :finish => {
+        tiles[column].closing = passes[column]
+        writes.push(pair.closing(column, 0, passes[column]))
+      }
+      :wipe_opening => {
+        tiles[column].opening = 0
+        writes.push(pair.opening(column, 0, 1).wiped())
+      }
+      :wipe_closing => {
+        tiles[column].closing = 0
+        writes.push(pair.closing(column, 0, 1).wiped())
+      }
+    }
+
+    moments.push(tiles)
+    turns.push(each((turns.last() else 0)..4))
+  }
+
+  grid = look_during(scan, writes, turns)
+  expect moments.any(moment => [0, 1].all(column => {
+    :finished(pass) = grid.at(column, 0) else return true
+    moment[column] == Stamps { opening: pass, closing: pass }
+  }))
+}
