@@ -197,9 +197,9 @@ spec fn describes_up_to(
   }
 }
 
-// A survey takes time, so it can find one tile finished before a rescan of it begins, and its
-// neighbor finished only after. Reading the opening stamps again rules that out: the tiles that are
-// still in the same pass were all finished at once, when the survey ended.
+// A survey takes time, so it can find one tile finished before it's rescanned or wiped, and its
+// neighbor finished only after. Reading the stamps again rules that out: the tiles that still have
+// the same two were all finished at once, when the survey ended.
 fn ScanFile.confirm(self, edit grid: Grid) {
   require grid.columns == @layout.columns and grid.rows == @layout.rows
 
@@ -222,7 +222,9 @@ fn ScanFile.confirm(self, edit grid: Grid) {
     for column in 0..@layout.columns {
       tile = Position { column, row }
       :finished(pass) = grid.at(column, row) else continue
-      if @read_stamp(tile, :opening) != pass { grid.set(tile, :unfinished) }
+      if @read_stamp(tile, :opening) != pass or @read_stamp(tile, :closing) != pass {
+        grid.set(tile, :unfinished)
+      }
     }
   }
 }

@@ -19,7 +19,7 @@ started = time.monotonic()
 picture, reads = run("map", "large")
 print(f"one look took {time.monotonic() - started:.2f} s and {reads} reads")
 assert picture.endswith(". 990000 empty   o 0 unfinished   # 10000 complete   R 0 rescanned\n")
-assert reads < 31_000, reads
+assert reads < 41_000, reads  # Each stamp of a finished tile is read twice.
 
 with Stitcher("large", "--poll", "1h") as stitcher:
     stitcher.wait_until(lambda: len(stitcher.held) == 24 * 24)
