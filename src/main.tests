@@ -2,6 +2,9 @@
 import server/scenarios {
   CommandResult, HostProcess, main_host, remove_file, run_command, start_command, wait, write_file,
 }
+import system { Disks, FakeDisk }
+import tasks
+import unix { FakeWatch }
 import ./samples { Sample, Write, file_of }
 
 // Runs a test's commands on a machine whose file "scan" has these tiles.
@@ -220,4 +223,62 @@ test "wiping a tile's stamps withdraws the regions that use it" with scenarios {
     write([Write { at: 0, bytes: file_of("111.") }])
     expect news(process, edit seen) == "withdraw {right}\n"
   })
+}
+
+// Standard output on a disk that fills up after `room` bytes, and has space again straight away.
+shared type BrieflyFull { room: Int?, printed: List<u8> = [] }
+
+BrieflyFull is Stdout {
+  fn write(edit self, _data: [u8]) { panic("a buffered write can't report a failure") }
+
+  fn flush(self) -> Stdout.flush { :done }
+
+  fn write_unbuffered(edit self, data: [u8], _more_ms: Int) -> Stdout.write_unbuffered {
+    @printed.extend(data)
+    if @room is some(room) and @printed.size > room {
+      @printed.truncate(room)
+      @room = none
+      return :failed(:full)
+    }
+
+    :done
+  }
+}
+
+const whole_feed = """
+  scan id=77 columns=1 rows=1
+  release columns=0-0 rows=0-0 version=1
+  withdraw columns=0-0 rows=0-0
+  release columns=0-0 rows=0-0 version=2
+  withdraw columns=0-0 rows=0-0
+
+  """
+
+// Watches one tile, which is rescanned and then removed, and returns what was printed.
+fn feed_with_room(room: Int) -> List<u8> {
+  with Fs, Disk, Disks, FileInfo, FileControl = FakeDisk.new(),
+      Watch = FakeWatch.new(),
+      Stdout = BrieflyFull { room } {
+    Fs.files["scan"] = file_of("1")
+    _ = tasks.all(
+      () => {
+        expect watch("scan", WatchOptions { once: false, no_holes: true }) fails _
+      },
+      () => {
+        _ = tasks.sleep(3s)
+        Fs.files["scan"] = file_of("2")
+        _ = tasks.sleep(3s)
+        _ = Fs.files.swap_remove("scan")
+      },
+    )
+
+    copy Stdout.printed
+  }
+}
+
+test "a withdrawal isn't joined to a release that was cut short" {
+  expect feed_with_room(whole_feed.size) == whole_feed
+
+  room = whole_feed.find_bytes("2") else panic("the tile is rescanned")
+  expect feed_with_room(room).utf8_lossy().ends_with("version=")
 }
