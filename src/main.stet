@@ -17,6 +17,9 @@ import ./watcher { Settings }
 // Apart from asking for holes, the watcher only reads files.
 claim never uses files except [files.read, holes.Holes]
 
+// A write that fails may have stopped partway through a line, so nothing is printed after it.
+claim before io.write_stdout(_) { not (io.write_stdout failed _) }
+
 // Finds the finished tiles in a scan file that a microscope is filling.
 data Options { command: Command }
 
@@ -52,12 +55,10 @@ fn watch(path: Path, options: WatchOptions) {
     squares == regions.partition(known.columns, known.rows, options.region)
   }
 
-  // Each announcement starts where the last one ended, unless output has failed. The first starts
-  // from an empty scan.
+  // Each announcement starts where the last one ended. The first starts from an empty scan.
   claim before announce(_, known, _) {
     (announce never called and identical(known, Grid.empty(known.columns, known.rows)))
       or (last announce(_, _, told) returned _ and identical(known, told))
-      or announce failed _
   }
 
   // What each look found is announced before the next look begins.

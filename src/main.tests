@@ -282,3 +282,8 @@ test "a withdrawal isn't joined to a release that was cut short" {
   room = whole_feed.find_bytes("2") else panic("the tile is rescanned")
   expect feed_with_room(room).utf8_lossy().ends_with("version=")
 }
+
+test "wherever output fails, the stitcher gets the feed up to there and nothing else" {
+  room = each(0..=whole_feed.size)
+  expect feed_with_room(room) == whole_feed[..room]
+}
