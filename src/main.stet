@@ -46,6 +46,9 @@ Options is cli.Cli { command as "COMMAND" }
 WatchOptions is cli.Cli { region as "--region TILES", poll as "--poll DURATION" }
 MapOptions is cli.Cli { poll as "--poll DURATION" }
 
+// This isn't a plain io.Error, so that it can be told from a failure to read the scan.
+data OutputLost { cause: io.Error }
+
 const default_poll = 2s
 const clear_screen = "\x1b[H\x1b[2J"
 
@@ -76,7 +79,7 @@ fn watch(path: Path, options: WatchOptions) {
   }
 
   scan = watcher.open(path, settings)
-  io.write_stdout(feed.first_line(scan.layout))
+  print(feed.first_line(scan.layout))
 
   all_regions = regions.partition(scan.layout.columns, scan.layout.rows, options.region)
   var before = Grid.empty(scan.layout.columns, scan.layout.rows)
@@ -85,13 +88,16 @@ fn watch(path: Path, options: WatchOptions) {
     before = after
   }) catch e {
     // Nothing that was released can be vouched for any more.
-    announce(all_regions, before, Grid.empty(before.columns, before.rows))
+    if e is not OutputLost(_) {
+      announce(all_regions, before, Grid.empty(before.columns, before.rows))
+    }
+
     fail e
   }
 }
 
 fn announce(all_regions: [Region], before: Grid, after: Grid) {
-  io.write_stdout(feed.lines(regions.changes(all_regions, before, after), after))
+  print(feed.lines(regions.changes(all_regions, before, after), after))
 }
 
 fn show_map(path: Path, options: MapOptions) {
@@ -108,17 +114,25 @@ fn show_map(path: Path, options: MapOptions) {
     if picture == shown { return }
 
     separator = if redraws { clear_screen } else if shown.is_empty() { "" } else { "\n" }
-    io.write_stdout("{separator}{picture}")
+    print("{separator}{picture}")
     shown = picture
   })
 }
 
+fn print(text: Str) {
+  io.write_stdout(text) catch cause { fail OutputLost { cause } }
+}
+
 // Runs a command on a scan file, reports any failure, and returns the exit code.
-fn run_on(path: Path, command: fn(Path) fails HeaderProblem | ScanGone | io.Error) -> u8 {
+fn run_on(
+  path: Path,
+  command: fn(Path) fails HeaderProblem | ScanGone | OutputLost | io.Error,
+) -> u8 {
   command(path) catch e {
     message = match e {
       HeaderProblem(problem) => "{path.display()}: {problem.message}"
       ScanGone(_) => "{path.display()}: the scan was removed, replaced or cut short"
+      OutputLost(lost) => lost.cause.unquoted()
       io.Error(error) => error.unquoted()
     }
 
