@@ -72,6 +72,21 @@ fn watch(path: Path, options: WatchOptions) {
         and identical(found, told))
   }
 
+  // Nothing else is announced, except an empty scan once a look has failed.
+  claim before announce(_, _, told) {
+    (last ScanFile.look returned found and identical(found, told))
+      or (ScanFile.look failed _ and identical(told, Grid.empty(told.columns, told.rows)))
+  }
+
+  // It doesn't end before it has announced its last look, or an empty scan if that look failed.
+  claim if succeeds {
+    last ScanFile.look returned found
+      and last announce(_, _, told) returned _
+      and identical(found, told)
+  }
+
+  claim after ScanFile.look(_) failed _ { announce called }
+
   settings = Settings {
     keeps_watching: not options.once,
     uses_holes: not options.no_holes,

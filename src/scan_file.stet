@@ -120,6 +120,9 @@ fn ScanFile.look_with(self, next_data: fn(Int) -> Extent?) -> Grid {
     }
   }
 
+  // No survey's findings are returned without being confirmed.
+  claim if succeeds { ScanFile.confirm returned _ }
+
   var grid = @survey(next_data)
   @confirm(edit grid)
 
