@@ -21,7 +21,9 @@ The second program is a stand-in microscope, which takes about ten seconds. Ctrl
 
 - A region is **released** when its own tiles are finished, and so are all that touch it.
 - It's **withdrawn** when any of those tiles is rescanned, and released again when they're all finished. A rescan can begin at any moment, so a stitcher has to drop its work on a region that's withdrawn.
-- Its **version** rises with each such rescan. A watcher that's restarted releases the ready regions again, with the same versions if nothing has changed.
+- Its **version** rises with each such rescan, unless a wiped tile starts again from pass 1.
+- A watcher that's restarted releases the ready regions again, with the same versions if nothing has changed. It doesn't know what the last one released, so a stitcher has to treat each `scan` line as withdrawing everything.
+- If output fails, nothing more is printed, not even withdrawals. The last line may be cut short, so a stitcher has to ignore a line that has no newline.
 
 `tmp/tiles map tmp/demo.scan` draws the progress map, which for a smaller scan looks like this:
 
@@ -74,7 +76,11 @@ Complete and rescanned tiles are *finished*.
 - Regions are squares of the size that `--region` gives, counted from the top left tile and cut short at the scan's edges. Each tile belongs to exactly one.
 - Between two looks, a released region is withdrawn if a tile that it uses has changed, and only then. After the withdrawals and releases, a stitcher that was up to date holds exactly the regions whose own and bordering tiles are finished. Both lists go row by row, with no region twice.
 - A region's version is the sum of the passes of the tiles that it uses. It rises if one of them has gone on to a later pass and none has gone back, and stays the same if none has changed.
-- `watch` passes each look to these rules before it takes another. Unless output has failed, it passes the previous one along with it, or at first an empty scan.
+
+**Watching.** To announce a look is to apply the region rules and print their answer. That step itself is only tested.
+- `watch` announces each look before it takes another or ends, and compares it with the one before, or at first with an empty scan.
+- If a look fails, `watch` announces an empty scan, so that every region is withdrawn. It announces nothing else.
+- Nothing is written to standard output after a write to it has failed.
 
 No proof rules out a panic, or running out of memory.
 
@@ -87,8 +93,8 @@ The compiler checks that the watcher's Stet code only reads files. src/holes.c, 
 ## What's only tested
 - That a look at a sound file succeeds, and that src/holes.c reports only real holes. test/holes.py compares real files that are sparse, reserved or fully written, and also makes `lseek` fail. test/probe.py makes its `open` fail, or lead to another file.
 - That watching leaves a real scan as it was. test/read_only.py compares its bytes, allocation and modification time, and checks that a running watcher has it open only for reading.
-- Looking at a file while it's being written: the tiles that one look finds finished were all finished at the same moment. test/cameras.py checks each release and withdrawal, as it arrives, against what four cameras have written so far.
-- That change events and polling notice every change, and that everything is withdrawn when the scan is lost. test/live.py uses real events.
-- Reading the header, the letters that mark a stamp, the printed lines and the map.
+- Looking at a file while it's being written: the tiles that one look finds finished were all finished at the same moment. A test tries any three writes or wipes of two tiles' stamps during a look, and test/cameras.py checks each release and withdrawal, as it arrives, against what four cameras have written so far.
+- That change events and polling notice every change, and that a look fails when the scan is lost. test/live.py uses real events.
+- Reading the header, the letters that mark a stamp, the printed lines and the map. A test makes output fail at each byte of a short feed.
 
 No test uses a network file system.
