@@ -5,6 +5,7 @@ limits src/main.stet
   may read args
 
 limits src/microscope.stet
+  may read $--plan
   may edit $1
 
 // This only calls lseek on a read-only descriptor. A sandbox would keep the whole program from

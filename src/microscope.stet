@@ -5,8 +5,10 @@
 import cli
 import io
 import random
+import system
 import tasks
 import ./layout { Layout, Position, Side, stamp_size }
+import ./plans { BadPlan, Plan }
 import ./regions
 import ./stamps { Owner, Pass }
 
@@ -18,9 +20,10 @@ data Options {
   pixel_bytes: PixelBytes = 65_536,  // the size of a tile's pixels
   exposure: Duration = 30ms,         // the time that each tile takes
   rescans: Size = 3,                 // how many tiles to scan again at the end
+  plan: cli.File?,                   // visit only the tiles that this plan marks with #
 }
 
-Options is cli.Cli { file as "FILE" }
+Options is cli.Cli { file as "FILE", plan as "--plan FILE" }
 
 // This keeps the largest scan's offsets within what a write accepts.
 type PixelBytes = Int where 0 <= it <= 1 << 29
@@ -70,12 +73,16 @@ fn run(options: Options) {
     pixel_bytes: u32(options.pixel_bytes),
   }
 
+  plan = options.plan.map(named => Plan.read(named.path()))
+  if plan is some(planned) { planned.check_fit(layout) }
+
   file = io.create_new(options.file.path(), none)
   file.resize(Int(layout.file_size()))
   file.write_at(0, layout.header())
 
   var rng = random.new(layout.scan_id)
   var tiles = stage_path(layout, edit rng)
+  if plan is some(planned) { tiles.retain(tile => planned.visits(tile.column, tile.row)) }
   for tile in tiles { scan_tile(file, layout, tile, 1, options.exposure) }
 
   rng.shuffle(edit tiles)
@@ -86,6 +93,12 @@ fn run(options: Options) {
 
 fn main() -> u8 {
   options = cli.read<Options>("microscope") catch e { return cli.report(e) }
-  run(options) catch e { return io.report(1, "microscope: {e}") }
+  run(options) catch e {
+    return match e {
+      BadPlan(refusal) => io.report(1, "microscope: {system.unquoted_line(refusal.message())}")
+      io.Error(error) => io.report(1, "microscope: {error}")
+    }
+  }
+
   0
 }
