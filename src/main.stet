@@ -9,6 +9,7 @@ import ./feed
 import ./grid { Grid }
 import ./holes
 import ./layout { HeaderProblem, Side }
+import ./plans { BadPlan, Plan }
 import ./progress
 import ./regions { Region }
 import ./scan_file { ScanFile, ScanGone }
@@ -35,6 +36,7 @@ data WatchOptions {
 }
 
 data MapOptions {
+  plan: cli.File?,                // a file that marks the tiles that the stage will visit with #
   follow: Bool,                   // draw the map again whenever it changes
   poll: Interval = default_poll,  // the longest wait between two looks at the file
   no_holes: Bool,                 // read every stamp, without asking where the holes are
@@ -44,7 +46,7 @@ type Interval = Duration where it > 0s, "has to be more than zero"
 
 Options is cli.Cli { command as "COMMAND" }
 WatchOptions is cli.Cli { region as "--region TILES", poll as "--poll DURATION" }
-MapOptions is cli.Cli { poll as "--poll DURATION" }
+MapOptions is cli.Cli { plan as "--plan FILE", poll as "--poll DURATION" }
 
 // This isn't a plain io.Error, so that it can be told from a failure to read the scan.
 data OutputLost { cause: io.Error }
@@ -124,14 +126,24 @@ fn show_map(path: Path, options: MapOptions) {
 
   redraws = options.follow and Terminal.is_terminal(:output)
   var shown = ""
-  watcher.each_look(watcher.open(path, settings), settings, grid => {
-    picture = progress.draw(grid)
+  watcher.each_look(open_scan(path, options.plan, settings), settings, grid => {
+    picture = progress.draw(grid, has_plan: options.plan is not none)
     if picture == shown { return }
 
     separator = if redraws { clear_screen } else if shown.is_empty() { "" } else { "\n" }
     print("{separator}{picture}")
     shown = picture
   })
+}
+
+fn open_scan(path: Path, plan_file: cli.File?, settings: Settings) -> ScanFile {
+  named = plan_file else return watcher.open(path, settings)
+
+  // This comes first, so that a bad plan is refused without waiting for the scan.
+  plan = Plan.read(named.path())
+  var scan = watcher.open(path, settings)
+  scan.set_plan(plan)
+  scan
 }
 
 fn print(text: Str) {
@@ -141,11 +153,12 @@ fn print(text: Str) {
 // Runs a command on a scan file, reports any failure, and returns the exit code.
 fn run_on(
   path: Path,
-  command: fn(Path) fails HeaderProblem | ScanGone | OutputLost | io.Error,
+  command: fn(Path) fails HeaderProblem | BadPlan | ScanGone | OutputLost | io.Error,
 ) -> u8 {
   command(path) catch e {
     message = match e {
       HeaderProblem(problem) => "{path.display()}: {problem.message}"
+      BadPlan(refusal) => refusal.message()
       ScanGone(_) => "{path.display()}: the scan was removed, replaced or cut short"
       OutputLost(lost) => lost.cause.unquoted()
       io.Error(error) => error.unquoted()

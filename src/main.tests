@@ -12,6 +12,14 @@ fn with_scan(picture: Str, scene: fn()) {
   scenarios.run(main, autostart: false, files: [("scan", file_of(picture))], scene)
 }
 
+// The same, with a file "plan" beside it.
+fn with_planned_scan(picture: Str, plan: Str, scene: fn()) {
+  with_scan(picture, () => {
+    write_file("plan", plan)
+    scene()
+  })
+}
+
 fn failure(message: Str) -> CommandResult {
   CommandResult { exit_code: 1, stderr: "tiles: {message}\n" }
 }
@@ -25,6 +33,39 @@ test "the map shows empty, unfinished, complete and rescanned tiles" with scenar
 
 test "a black tile is finished, and pixels or another scan's stamps aren't" with scenarios {
   with_scan("bpx", () => { expect run_command("map scan").stdout.starts_with("#..\n") })
+}
+
+test "the map shows an unplanned tile as skipped, unless it has a stamp" with scenarios {
+  with_planned_scan(".1.o p2x1", ".##.\r\n.#..\r\n", () => {
+    legend = ". 1 empty   o 1 unfinished   # 2 complete   R 1 rescanned   - 3 skipped"
+    expect run_command("map scan --plan plan")
+      == CommandResult { stdout: "-#.o\n-R-#\n\n{legend}\n" }
+  })
+}
+
+test "with a plan, the legend counts skipped tiles even if there are none" with scenarios {
+  with_planned_scan("1.", "##", () => {
+    expect run_command("map scan --plan plan").stdout.ends_with("R 0 rescanned   - 0 skipped\n")
+  })
+}
+
+test "a bad plan is refused without waiting for the scan" with scenarios {
+  command = "map missing --follow"
+  with_planned_scan("1", "##.\n#x.\n#\n", () => {
+    expect run_command("{command} --plan plan")
+      == failure("plan: line 2 of the plan has a character other than # and .")
+    write_file("plan", "..\n")
+    expect run_command("{command} --plan plan") == failure("plan: the plan has no #")
+    expect run_command("{command} --plan other") == failure("other: no such file or folder")
+  })
+}
+
+test "a plan of another size than the scan is refused" with scenarios {
+  (plan, size) = each(("#\n#\n", "1 by 2"), ("###", "3 by 1"), ("##\n..", "2 by 2"))
+  with_planned_scan("b1", plan, () => {
+    expect run_command("map scan --plan plan")
+      == failure("plan: the plan is {size} tiles, but the scan is 2 by 1")
+  })
 }
 
 test "a file that isn't a whole scan is refused" with scenarios {

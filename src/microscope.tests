@@ -4,7 +4,9 @@ import ./scan_file { ScanFile }
 
 fn map_of_scan() -> Text {
   main_host().run_function(() => {
-    progress.draw(ScanFile.open("scan", false).look()) catch _ { panic("it can't be read") }
+    progress.draw(ScanFile.open("scan", false).look(), has_plan: false) catch _ {
+      panic("it can't be read")
+    }
   })
 }
 

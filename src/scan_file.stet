@@ -4,6 +4,7 @@ import io
 import ./grid { Grid }
 import ./holes { Cursor, Extent, Probe }
 import ./layout { HeaderProblem, Layout, Position, header_size, stamp_size }
+import ./plans { Plan }
 import ./stamps { End, Owner, Pass, Tile }
 
 pub type ScanFile {
@@ -11,6 +12,7 @@ pub type ScanFile {
   file: io.File,
   probe: Probe?,
   pub readonly layout: Layout,
+  plan: Plan? = none,
 }
 
 // The path no longer leads to the scan that was opened.
@@ -74,6 +76,12 @@ pub fn ScanFile.open(path: Path, uses_holes: Bool) -> ScanFile {
   ScanFile { path, file, probe, layout }
 }
 
+// From now on, looks find the unplanned tiles that have no stamp skipped.
+pub fn ScanFile.set_plan(edit self, take plan: Plan) {
+  plan.check_fit(@layout)
+  @plan = plan
+}
+
 fn read_layout(file: io.File) -> Layout {
   var header = [u8(0); header_size]
   size = file.read_at(0, edit header)
@@ -125,6 +133,7 @@ fn ScanFile.look_with(self, next_data: fn(Int) -> Extent?) -> Grid {
 
   var grid = @survey(next_data)
   @confirm(edit grid)
+  @mark_skipped(edit grid, next_data)
 
   // This comes last, so that it also catches a file that was swapped during the survey.
   if not @is_still_there() { fail ScanGone {} }
@@ -228,6 +237,28 @@ fn ScanFile.confirm(self, edit grid: Grid) {
       if @read_stamp(tile, :opening) != pass or @read_stamp(tile, :closing) != pass {
         grid.set(tile, :unfinished)
       }
+    }
+  }
+}
+
+// A survey can also find an unplanned tile empty just before it's begun, and its neighbor finished
+// only after. So a tile is skipped only if it still has no stamp now. Unless it was wiped, it then
+// had none when the survey ended, which is when the finished tiles were all finished.
+fn ScanFile.mark_skipped(self, edit grid: Grid, next_data: fn(Int) -> Extent?) {
+  require grid.columns == @layout.columns and grid.rows == @layout.rows
+
+  plan = @plan else return
+  var cursor = Cursor.new()  // The holes that the survey found may have been filled since.
+  for row in 0..@layout.rows {
+    for column in 0..@layout.columns {
+      if grid.at(column, row) is not :empty or plan.visits(column, row) { continue }
+
+      tile = Position { column, row }
+      opening = @find_stamp(tile, :opening, edit cursor, next_data)
+      closing = @find_stamp(tile, :closing, edit cursor, next_data)
+
+      // Even with both its stamps, the tile may not have been finished when the survey ended.
+      grid.set(tile, if opening is none and closing is none { :skipped } else { :unfinished })
     }
   }
 }

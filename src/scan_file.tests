@@ -34,6 +34,12 @@ fn open_scan(picture: Str) -> ScanFile {
   ScanFile.open("scan", false)
 }
 
+fn open_planned_scan(picture: Str, plan: Str) -> ScanFile {
+  var scan = open_scan(picture)
+  scan.set_plan(Plan.parse("plan", plan))
+  scan
+}
+
 test "every kind of tile is found, with no holes or with holes of any size" (
   kinds: [[Kind; 4]; 3],
   block_size: BlockSize,
@@ -49,6 +55,28 @@ test "every kind of tile is found, with no holes or with holes of any size" (
   expect scan.survey(from => next_data_in(contents, block_size, from)) == grid
 }
 
+test "a plan skips just the unplanned tiles that are empty, with or without holes" (
+  kinds: [[Kind; 4]; 3],
+  visits: [[Bool; 4]; 3],
+  block_size: BlockSize,
+) {
+  // A plan needs a #, so the scan has a fourth row that's always planned.
+  picture = kinds.map(row => row.map(kind => kind.symbol).join("")).join(" ") + " ...."
+  plan = visits.map(row => row.map(is_visited => if is_visited { "#" } else { "." }).join(""))
+  scan = open_planned_scan(picture, plan.join("\n") + "\n####")
+  grid = scan.look()
+  for row in 0..3 {
+    for column in 0..4 {
+      stamped = kinds[row][column].expected
+      is_skipped = stamped is :empty and not visits[row][column]
+      expect grid.at(column, row) == if is_skipped { :skipped } else { stamped }
+    }
+  }
+
+  contents = file_of(picture)
+  expect scan.look_with(from => next_data_in(contents, block_size, from)) == grid
+}
+
 test "a stamp that's in a hole isn't read" {
   picture = "........ ...b.... ........"
   scan = open_scan(picture)
@@ -59,15 +87,17 @@ test "a stamp that's in a hole isn't read" {
   expect Disk.read_at_yielding.calls.size == reads_before + 2
 }
 
+fn apply(write: Write) {
+  for at, byte in write.bytes { Fs.files["scan"][write.at + at] = byte }
+}
+
 // Takes a look while the microscope writes. Each write's turn is the number of stamps that the
 // survey has read by then.
 fn look_during(scan: ScanFile, writes: [Write], turns: [Int]) -> Grid {
   var questions = 0
   grid = scan.look_with(from => {
     for index, write in writes {
-      if turns[index] == questions {
-        for at, byte in write.bytes { Fs.files["scan"][write.at + at] = byte }
-      }
+      if turns[index] == questions { apply(write) }
     }
 
     questions += 1
@@ -140,4 +170,49 @@ test "whatever is written during a look, the tiles found finished were all finis
     :finished(pass) = grid.at(column, 0) else return true
     moment[column] == Stamps { opening: pass, closing: pass }
   }))
+}
+
+// Has the microscope finish the tile if it's unfinished, and otherwise begin its next pass.
+fn advance(edit tile: Stamps, column: Int) {
+  if tile.opening == tile.closing {
+    tile.opening += 1
+    apply(pair.opening(column, 0, tile.opening))
+  } else {
+    tile.closing = tile.opening
+    apply(pair.closing(column, 0, tile.closing))
+  }
+}
+
+// One of two tiles is unplanned. This tries up to four writes, each before any of the look's
+// questions about holes, including those that come after the survey.
+test "whatever is scanned during a look, its finished and skipped tiles were all so at once" {
+  planned = each(0, 1)
+  scan = open_planned_scan("..", if planned == 0 { "#." } else { ".#" })
+  var tiles = [Stamps {}; 2]
+  for _ in 0..each(0..=2) { advance(edit tiles[planned], planned) }
+
+  reports_holes = each(false, true)
+  var moments = List.filled(1, tiles)
+  grid = scan.look_with(from => {
+    while moments.size <= 4 and each(false, true) {
+      column = each(0, 1)
+      advance(edit tiles[column], column)
+      moments.push(tiles)
+    }
+
+    if reports_holes { return next_data_in(Fs.files["scan"], 1, from) }
+    Extent { start: from, end: from + 1 }
+  })
+
+  expect moments.any(moment => [0, 1].all(column => match grid.at(column, 0) {
+    :finished(pass) => moment[column] == Stamps { opening: pass, closing: pass }
+    :skipped => column != planned and moment[column] == Stamps {}
+    :empty | :unfinished => true
+  }))
+}
+
+test "an unplanned tile that has only its closing stamp isn't skipped" {
+  scan = open_planned_scan("1.", "#.")
+  apply(pair.closing(1, 0, 1))
+  expect scan.look().at(1, 0) == :unfinished
 }

@@ -14,7 +14,8 @@ pub table End | mark: u32 {
 // written in the wrong place doesn't count.
 pub data Owner { scan_id: u64, tile: Position }
 
-pub type Tile = empty | unfinished | finished(Pass)
+// A tile with no stamp is skipped if there's a plan that leaves it out, and otherwise empty.
+pub type Tile = empty | skipped | unfinished | finished(Pass)
 
 pub fn encode(end: End, owner: Owner, pass: Pass) -> List<u8> {
   var stamp = List<u8>()
