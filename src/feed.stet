@@ -11,7 +11,13 @@ pub fn lines(changes: Changes, grid: Grid) -> Text {
   var text = ""
   for region in changes.withdrawn { text.add("withdraw {name_of(region)}\n") }
   for region in changes.released {
-    text.add("release {name_of(region)} version={region.version(grid)}\n")
+    text.add("release {name_of(region)} version={region.version(grid)}")
+    for index, tile in region.skipped_tiles(grid) {
+      text.add(if index == 0 { " skipped=" } else { "," })
+      text.add("{tile.column}:{tile.row}")
+    }
+
+    text.add("\n")
   }
 
   text

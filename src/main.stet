@@ -30,6 +30,7 @@ type Command =
 
 data WatchOptions {
   region: Side = 4,               // the width and height of a region, in tiles
+  plan: cli.File?,                // a file that marks the tiles that the stage will visit with #
   once: Bool,                     // look once, and exit
   poll: Interval = default_poll,  // the longest wait between two looks at the file
   no_holes: Bool,                 // read every stamp, without asking where the holes are
@@ -45,7 +46,11 @@ data MapOptions {
 type Interval = Duration where it > 0s, "has to be more than zero"
 
 Options is cli.Cli { command as "COMMAND" }
-WatchOptions is cli.Cli { region as "--region TILES", poll as "--poll DURATION" }
+
+WatchOptions is cli.Cli {
+  region as "--region TILES", plan as "--plan FILE", poll as "--poll DURATION"
+}
+
 MapOptions is cli.Cli { plan as "--plan FILE", poll as "--poll DURATION" }
 
 // This isn't a plain io.Error, so that it can be told from a failure to read the scan.
@@ -95,7 +100,7 @@ fn watch(path: Path, options: WatchOptions) {
     poll: options.poll,
   }
 
-  scan = watcher.open(path, settings)
+  scan = open_scan(path, options.plan, settings)
   print(feed.first_line(scan.layout))
 
   all_regions = regions.partition(scan.layout.columns, scan.layout.rows, options.region)

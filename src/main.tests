@@ -50,7 +50,7 @@ test "with a plan, the legend counts skipped tiles even if there are none" with 
 }
 
 test "a bad plan is refused without waiting for the scan" with scenarios {
-  command = "map missing --follow"
+  command = each("watch missing", "map missing --follow")
   with_planned_scan("1", "##.\n#x.\n#\n", () => {
     expect run_command("{command} --plan plan")
       == failure("plan: line 2 of the plan has a character other than # and .")
@@ -63,7 +63,7 @@ test "a bad plan is refused without waiting for the scan" with scenarios {
 test "a plan of another size than the scan is refused" with scenarios {
   (plan, size) = each(("#\n#\n", "1 by 2"), ("###", "3 by 1"), ("##\n..", "2 by 2"))
   with_planned_scan("b1", plan, () => {
-    expect run_command("map scan --plan plan")
+    expect run_command("{each("watch", "map")} scan --plan plan")
       == failure("plan: the plan is {size} tiles, but the scan is 2 by 1")
   })
 }
@@ -93,6 +93,22 @@ test "a region is released only if the tiles around it are finished too" with sc
     }
 
     expect run_command("watch scan --region 0").exit_code == 2
+  })
+}
+
+test "a planned tile holds back its regions, and a skipped one doesn't" with scenarios {
+  with_planned_scan("b.21.1", "#.####", () => {
+    expect run_command("watch scan --region 2 --plan plan --once") == CommandResult {
+      stdout: "scan id=77 columns=6 rows=1\nrelease columns=0-1 rows=0-0 version=3 skipped=1:0\n",
+    }
+  })
+}
+
+test "an unplanned tile that has a stamp counts like any other" with scenarios {
+  with_planned_scan("b.o.b1", "#....#\n", () => {
+    expect run_command("watch scan --region 2 --plan plan --once --no-holes") == CommandResult {
+      stdout: "scan id=77 columns=6 rows=1\nrelease columns=4-5 rows=0-0 version=2 skipped=3:0\n",
+    }
   })
 }
 
@@ -194,6 +210,18 @@ test "a watcher that starts first waits for the microscope to set the file up" w
 
     write_file("other", "hello")
     expect run_command("watch other") == failure("other: it isn't a scan file")
+  })
+}
+
+test "the plan is read once, before the wait for the scan" with scenarios {
+  with_planned_scan(".", "#..#", () => {
+    remove_file("scan")
+    process = start_command("watch scan --region 2 --plan plan")
+    var seen: Size = 0
+    expect news(process, edit seen) == ""
+    write_file("plan", "####")
+    write_file("scan", file_of("1..."))
+    expect news(process, edit seen) == "{strip_line}release {left} version=1 skipped=1:0,2:0\n"
   })
 }
 
@@ -303,7 +331,7 @@ fn feed_with_room(room: Int) -> List<u8> {
     Fs.files["scan"] = file_of("1")
     _ = tasks.all(
       () => {
-        expect watch("scan", WatchOptions { once: false, no_holes: true }) fails _
+        expect watch("scan", WatchOptions { plan: none, once: false, no_holes: true }) fails _
       },
       () => {
         _ = tasks.sleep(3s)

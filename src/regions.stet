@@ -7,9 +7,11 @@ pub data Region { left: Coordinate, top: Coordinate, right: Coordinate, bottom: 
 
 // The number of regions that have this tile as one of their own.
 spec fn owners(regions: [Region], column: Int, row: Int) -> Int {
-  regions.count(
-    region => region.left <= column <= region.right and region.top <= row <= region.bottom
-  )
+  regions.count(region => region.owns(column, row))
+}
+
+spec fn Region.owns(self, column: Int, row: Int) -> Bool {
+  @left <= column <= @right and @top <= row <= @bottom
 }
 
 // Whether a tile is at most one step from the region, in any of the eight directions.
@@ -17,10 +19,22 @@ spec fn Region.uses(self, column: Int, row: Int) -> Bool {
   @left - column <= 1 and column - @right <= 1 and @top - row <= 1 and row - @bottom <= 1
 }
 
-spec fn all_finished(region: Region, grid: Grid) -> Bool {
+spec fn may_stitch(region: Region, grid: Grid) -> Bool {
+  all_settled(region, grid) and any_own_finished(region, grid)
+}
+
+spec fn all_settled(region: Region, grid: Grid) -> Bool {
   every row in 0..grid.rows {
     every column in 0..grid.columns {
-      if region.uses(column, row) { grid.at(column, row) is :finished(_) }
+      if region.uses(column, row) { grid.at(column, row) is :finished(_) | :skipped }
+    }
+  }
+}
+
+spec fn any_own_finished(region: Region, grid: Grid) -> Bool {
+  any row in 0..grid.rows {
+    any column in 0..grid.columns {
+      region.owns(column, row) and grid.at(column, row) is :finished(_)
     }
   }
 }
@@ -118,16 +132,39 @@ fn Region.with_border(self, grid: Grid) -> Region {
 }
 
 fn Region.is_ready(self, grid: Grid) -> Bool {
-  claim result == all_finished(self, grid)
+  claim result == may_stitch(self, grid)
 
   used = @with_border(grid)
   for row in used.top..used.bottom + 1 {
     for column in used.left..used.right + 1 {
-      if grid.at(column, row) is not :finished(_) { return false }
+      if not grid.at(column, row).is_settled() { return false }
     }
   }
 
-  true
+  @has_finished_tile(grid)
+}
+
+fn Region.has_finished_tile(self, grid: Grid) -> Bool {
+  for row in @top..@bottom + 1 {
+    for column in @left..@right + 1 {
+      if grid.at(column, row) is :finished(_) { return true }
+    }
+  }
+
+  false
+}
+
+// The skipped tiles that a region uses, row by row.
+pub fn Region.skipped_tiles(self, grid: Grid) -> List<Position> {
+  used = @with_border(grid)
+  var tiles = List<Position>()
+  for row in used.top..used.bottom + 1 {
+    for column in used.left..used.right + 1 {
+      if grid.at(column, row) is :skipped { tiles.push(Position { column, row }) }
+    }
+  }
+
+  tiles
 }
 
 // This compares passes, so it also sees a rescan that began and ended between the two looks.
@@ -232,22 +269,22 @@ pub fn changes(regions: [Region], before: Grid, after: Grid) -> Changes {
   claim every region: Region {
     result.withdrawn.has(region)
       == (regions.has(region)
-        and all_finished(region, before)
+        and may_stitch(region, before)
         and not all_same(region, before, after))
   }
 
   // A stitcher that held the regions that were ready before now holds those that are ready after.
   claim every region in regions {
-    all_finished(region, after)
+    may_stitch(region, after)
       == (result.released.has(region)
-        or (all_finished(region, before) and not result.withdrawn.has(region)))
+        or (may_stitch(region, before) and not result.withdrawn.has(region)))
   }
 
   // It's never handed a region that isn't ready, or one that it still holds.
   claim every region in result.released {
     regions.has(region)
-      and all_finished(region, after)
-      and (result.withdrawn.has(region) or not all_finished(region, before))
+      and may_stitch(region, after)
+      and (result.withdrawn.has(region) or not may_stitch(region, before))
   }
 
   // Each list goes row by row, so no region is withdrawn twice or released twice.

@@ -52,18 +52,26 @@ test "a rescan that's over before the next look withdraws its regions and releas
   expect found.released[1].version(before) == 3 and found.released[1].version(after) == 4
 }
 
+test "a region whose own tiles are all skipped isn't released" {
+  var after = finished_grid(3, 1)
+  after.set(Position { column: 1, row: 0 }, :skipped)
+  expect corners(changes(partition(3, 1, 1), Grid.empty(3, 1), after).released) == "0,0 2,0"
+}
+
 type Small = Int where 1 <= it <= 7
 data Edit { column: u8, row: u8, tile: Tile }
 
-// Lists the tiles that are at most one step from a tile of the region.
-fn tiles_used(region: Region, grid: Grid) -> List<Tile> {
+fn tiles_used(region: Region, grid: Grid) -> List<Tile> { tiles_within(1, region, grid) }
+
+// Lists the tiles that are at most this many steps from a tile of the region.
+fn tiles_within(steps: Int, region: Region, grid: Grid) -> List<Tile> {
   var used = List<Tile>()
   for row in 0..grid.rows {
     for column in 0..grid.columns {
       var is_near = false
       for y in region.top..=region.bottom {
         for x in region.left..=region.right {
-          if (x - column).abs() <= 1 and (y - row).abs() <= 1 { is_near = true }
+          if (x - column).abs() <= steps and (y - row).abs() <= steps { is_near = true }
         }
       }
 
@@ -101,7 +109,8 @@ test "a stitcher holds just the regions that are ready, made from their latest t
 
     for region in regions {
       used = tiles_used(region, after)
-      if used.all(tile => tile is :finished(_)) {
+      if used.all(tile => tile is :finished(_) | :skipped)
+          and tiles_within(0, region, after).any(tile => tile is :finished(_)) {
         expect held[region] == used
       } else {
         expect not held.has(region)

@@ -17,6 +17,9 @@ pub data Owner { scan_id: u64, tile: Position }
 // A tile with no stamp is skipped if there's a plan that leaves it out, and otherwise empty.
 pub type Tile = empty | skipped | unfinished | finished(Pass)
 
+// Whether there's nothing more to wait for in this tile.
+pub fn Tile.is_settled(self) -> Bool { self is :finished(_) | :skipped }
+
 pub fn encode(end: End, owner: Owner, pass: Pass) -> List<u8> {
   var stamp = List<u8>()
   stamp.put_le32(end.mark)
