@@ -1,4 +1,5 @@
 // The lines that tell a stitcher what it may work on. README.md describes them.
+import ./completion { Notices }
 import ./grid { Grid }
 import ./layout { Layout }
 import ./regions { Changes, Region }
@@ -7,8 +8,9 @@ pub fn first_line(layout: Layout) -> Text {
   "scan id={layout.scan_id} columns={layout.columns} rows={layout.rows}\n"
 }
 
-pub fn lines(changes: Changes, grid: Grid) -> Text {
+pub fn lines(changes: Changes, notices: Notices, grid: Grid) -> Text {
   var text = ""
+  if notices.resumed { text.add("resumed\n") }
   for region in changes.withdrawn { text.add("withdraw {name_of(region)}\n") }
   for region in changes.released {
     text.add("release {name_of(region)} version={region.version(grid)}")
@@ -18,6 +20,10 @@ pub fn lines(changes: Changes, grid: Grid) -> Text {
     }
 
     text.add("\n")
+  }
+
+  if notices.done is some(totals) {
+    text.add("done finished={totals.finished} skipped={totals.skipped}\n")
   }
 
   text

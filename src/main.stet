@@ -5,6 +5,7 @@
 import cli
 import io
 import system
+import ./completion { Notices }
 import ./feed
 import ./grid { Grid }
 import ./holes
@@ -104,22 +105,24 @@ fn watch(path: Path, options: WatchOptions) {
   print(feed.first_line(scan.layout))
 
   all_regions = regions.partition(scan.layout.columns, scan.layout.rows, options.region)
+  reports_done = options.plan is not none
   var before = Grid.empty(scan.layout.columns, scan.layout.rows)
   watcher.each_look(scan, settings, after => {
-    announce(all_regions, before, after)
+    announce(all_regions, before, after, reports_done)
     before = after
   }) catch e {
     // Nothing that was released can be vouched for any more.
     if e is not OutputLost(_) {
-      announce(all_regions, before, Grid.empty(before.columns, before.rows))
+      announce(all_regions, before, Grid.empty(before.columns, before.rows), reports_done)
     }
 
     fail e
   }
 }
 
-fn announce(all_regions: [Region], before: Grid, after: Grid) {
-  print(feed.lines(regions.changes(all_regions, before, after), after))
+fn announce(all_regions: [Region], before: Grid, after: Grid, reports_done: Bool) {
+  notices = if reports_done { completion.notices(before, after) } else { Notices {} }
+  print(feed.lines(regions.changes(all_regions, before, after), notices, after))
 }
 
 fn show_map(path: Path, options: MapOptions) {

@@ -161,6 +161,69 @@ test "regions are released as tiles arrive, and withdrawn by a rescan" with scen
   })
 }
 
+test "a planned scan is done, resumes with each change, and is lost" with scenarios {
+  with_planned_scan("11..", "##..", () => {
+    process = start_command("watch scan --region 2 --plan plan")
+    var seen: Size = 0
+    expect news(process, edit seen)
+      == "{strip_line}release {left} version=2 skipped=2:0\ndone finished=2 skipped=2\n"
+
+    write([strip.pixels(3, 0)])
+    expect news(process, edit seen) == ""
+    write([strip.opening(2, 0, 1)])
+    expect news(process, edit seen) == "resumed\nwithdraw {left}\n"
+
+    write([strip.closing(2, 0, 1)])
+    expect news(process, edit seen) == """
+      release {left} version=3
+      release {right} version=2 skipped=3:0
+      done finished=3 skipped=1
+
+      """
+
+    write(strip.writes(0, 0, '2'))
+    expect news(process, edit seen)
+      == "resumed\nwithdraw {left}\nrelease {left} version=4\ndone finished=3 skipped=1\n"
+
+    remove_file("scan")
+    expect news(process, edit seen) == "resumed\nwithdraw {left}\nwithdraw {right}\n"
+    expect process.exit_code() == 1
+  })
+}
+
+test "a wiped tile is skipped again if it's unplanned, and otherwise holds back done"
+    with scenarios {
+  with_planned_scan("111.", "##..", () => {
+    process = start_command("watch scan --region 2 --plan plan")
+    var seen: Size = 0
+    expect news(process, edit seen).ends_with("done finished=3 skipped=1\n")
+
+    write([Write { at: 0, bytes: file_of("11p.") }])
+    expect news(process, edit seen) == """
+      resumed
+      withdraw {left}
+      withdraw {right}
+      release {left} version=2 skipped=2:0
+      done finished=2 skipped=2
+
+      """
+
+    write([Write { at: 0, bytes: file_of("p1p.") }])
+    expect news(process, edit seen) == "resumed\nwithdraw {left}\n"
+    remove_file("scan")
+    expect news(process, edit seen) == "" and process.exit_code() == 1
+  })
+}
+
+test "one look says that a scan is done, but only if there's a plan" with scenarios {
+  with_planned_scan("1111", "####", () => {
+    released = "{strip_line}release columns=0-3 rows=0-0 version=4\n"
+    expect run_command("watch scan --once") == CommandResult { stdout: released }
+    expect run_command("watch scan --once --plan plan")
+      == CommandResult { stdout: "{released}done finished=4 skipped=0\n" }
+  })
+}
+
 type Loss = removed | replaced | cut_short | new_scan | header_erased
 
 test "everything is withdrawn if the scan is lost" with scenarios {
