@@ -33,9 +33,10 @@ data WatchOptions {
   region: Side = 4,               // the width and height of a region, in tiles
   plan: cli.File?,                // a file that marks the tiles that the stage will visit with #
   once: Bool,                     // look once, and exit
+  until_done: Bool,               // exit once every tile is finished or skipped
   poll: Interval = default_poll,  // the longest wait between two looks at the file
   no_holes: Bool,                 // read every stamp, without asking where the holes are
-}
+} where not (once and until_done), "--once and --until-done can't be used together"
 
 data MapOptions {
   plan: cli.File?,                // a file that marks the tiles that the stage will visit with #
@@ -97,6 +98,7 @@ fn watch(path: Path, options: WatchOptions) {
 
   settings = Settings {
     keeps_watching: not options.once,
+    stops_when_done: options.until_done,
     uses_holes: not options.no_holes,
     poll: options.poll,
   }
@@ -105,7 +107,7 @@ fn watch(path: Path, options: WatchOptions) {
   print(feed.first_line(scan.layout))
 
   all_regions = regions.partition(scan.layout.columns, scan.layout.rows, options.region)
-  reports_done = options.plan is not none
+  reports_done = options.plan is not none or options.until_done
   var before = Grid.empty(scan.layout.columns, scan.layout.rows)
   watcher.each_look(scan, settings, after => {
     announce(all_regions, before, after, reports_done)

@@ -224,6 +224,48 @@ test "one look says that a scan is done, but only if there's a plan" with scenar
   })
 }
 
+test "--until-done exits at once if the scan is already done" with scenarios {
+  with_planned_scan("b1p. b...", "##..\n#...\n", () => {
+    expect run_command("watch scan --region 2 --plan plan --until-done") == CommandResult {
+      stdout: """
+        scan id=77 columns=4 rows=2
+        release columns=0-1 rows=0-1 version=3 skipped=2:0,1:1,2:1
+        done finished=3 skipped=5
+
+        """,
+    }
+  })
+}
+
+test "--until-done without a plan waits for every tile, and withdraws nothing" with scenarios {
+  with_scan("b.", () => {
+    process = start_command("watch scan --region 2 --until-done")
+    var seen: Size = 0
+    expect news(process, edit seen) == "scan id=77 columns=2 rows=1\n"
+    write(Sample { columns: 2, rows: 1 }.writes(1, 0, '2'))
+    expect news(process, edit seen) == "release {left} version=3\ndone finished=2 skipped=0\n"
+    expect process.exit_code() == 0 and process.stderr() == ""
+  })
+}
+
+test "--until-done fails if the scan is lost first" with scenarios {
+  with_scan("111.", () => {
+    process = start_command("watch scan --region 2 --until-done")
+    var seen: Size = 0
+    expect news(process, edit seen) == "{strip_line}release {left} version=3\n"
+    remove_file("scan")
+    expect news(process, edit seen) == "withdraw {left}\n" and process.exit_code() == 1
+  })
+}
+
+test "--until-done with --once is a wrong command line" with scenarios {
+  with_scan("1", () => {
+    outcome = run_command("watch scan --until-done --once --plan missing")
+    expect outcome.exit_code == 2 and outcome.stdout == ""
+    expect outcome.stderr.contains("--once and --until-done can't be used together")
+  })
+}
+
 type Loss = removed | replaced | cut_short | new_scan | header_erased
 
 test "everything is withdrawn if the scan is lost" with scenarios {
@@ -394,7 +436,12 @@ fn feed_with_room(room: Int) -> List<u8> {
     Fs.files["scan"] = file_of("1")
     _ = tasks.all(
       () => {
-        expect watch("scan", WatchOptions { plan: none, once: false, no_holes: true }) fails _
+        expect watch("scan", WatchOptions {
+          plan: none,
+          once: false,
+          until_done: false,
+          no_holes: true,
+        }) fails _
       },
       () => {
         _ = tasks.sleep(3s)

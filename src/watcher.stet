@@ -3,6 +3,7 @@ import io
 import system
 import tasks
 import unix { Watcher }
+import ./completion
 import ./grid { Grid }
 import ./layout { HeaderProblem }
 import ./scan_file { ScanFile }
@@ -12,7 +13,12 @@ const open_retry = 100ms
 // A microscope's writes come in bursts. This pause between looks lets one look cover many of them.
 const rest = 20ms
 
-pub data Settings { keeps_watching: Bool, uses_holes: Bool, poll: Duration }
+pub data Settings {
+  keeps_watching: Bool,
+  stops_when_done: Bool = false,
+  uses_holes: Bool,
+  poll: Duration,
+}
 
 pub fn open(path: Path, settings: Settings) -> ScanFile {
   if settings.keeps_watching { return open_when_ready(path, settings.uses_holes) }
@@ -28,8 +34,10 @@ pub fn each_look<E>(scan: ScanFile, settings: Settings, handle: fn(Grid) fails E
 
   var alarm = Alarm.start(scan.path, settings.poll)
   loop {
-    handle(scan.look())
-    if not alarm.wait() { return }
+    found = scan.look()
+    is_last = settings.stops_when_done and completion.is_done(found)
+    handle(found)
+    if is_last or not alarm.wait() { return }
   }
 }
 
