@@ -2,7 +2,9 @@
 """Four cameras scan and rescan their shares of the tiles at once, under two watchers.
 
 Each line that a watcher prints is checked, as it arrives, against what has been written so far.
+A second scan has a plan, and its cameras go on to add the unplanned tiles.
 """
+import math
 import random
 import threading
 import time
@@ -15,12 +17,18 @@ TILES = [(column, row) for column in range(SIDE) for row in range(SIDE)]
 TILES_USED = {
     f"{left}-{left + 2} {top}-{top + 2}": [
         (column, row)
-        for column, row in TILES
+        for row in range(SIDE)
+        for column in range(SIDE)
         if left - 1 <= column <= left + 3 and top - 1 <= row <= top + 3
     ]
     for left in range(0, SIDE, 3)
     for top in range(0, SIDE, 3)
 }
+
+
+def region_of(column, row):
+    left, top = column - column % 3, row - row % 3
+    return f"{left}-{left + 2} {top}-{top + 2}"
 
 
 class RecordedScan(Scan):
@@ -29,16 +37,19 @@ class RecordedScan(Scan):
     The lock puts the stamps in one order. Pixels are written outside it.
     """
 
-    def __init__(self, *arguments):
-        super().__init__(*arguments)
+    def __init__(self, path, planned):
+        super().__init__(path, SIDE, SIDE, 20_000)
+        self.planned = planned
         self.lock = threading.Lock()
         self.finished = {}  # The pass of each tile that's finished now.
+        self.skipped = set(TILES) - planned
         self.ready = {}  # The version of each region that's ready now.
-        self.ever_ready = set()
+        self.ever_ready, self.ever_done = set(), []
 
     def begin(self, column, row, number):
         with self.lock:
             self.finished.pop((column, row), None)
+            self.skipped.discard((column, row))
             self.note_regions()
             super().begin(column, row, number)
 
@@ -50,11 +61,16 @@ class RecordedScan(Scan):
 
     def note_regions(self):
         self.ready = {
-            region: sum(self.finished[tile] for tile in tiles)
+            region: sum(self.finished.get(tile, 0) for tile in tiles)
             for region, tiles in TILES_USED.items()
-            if all(tile in self.finished for tile in tiles)
+            if all(tile in self.finished or tile in self.skipped for tile in tiles)
+            and any(tile in self.finished and region_of(*tile) == region for tile in tiles)
         }
-        self.ever_ready.update(self.ready.items())
+        for region, version in self.ready.items():
+            skipped = ["%d:%d" % tile for tile in TILES_USED[region] if tile in self.skipped]
+            self.ever_ready.add((region, version, ",".join(skipped)))
+        if len(self.finished) + len(self.skipped) == len(TILES):
+            self.ever_done.append((len(self.finished), len(self.skipped), self.ready))
 
 
 class CheckingStitcher(Stitcher):
@@ -63,8 +79,9 @@ class CheckingStitcher(Stitcher):
         self.scan, self.latest = scan, {}
 
     def release(self, region, version):
+        released = (region, version, self.skipped[region])
         with self.scan.lock:
-            assert (region, version) in self.scan.ever_ready, f"{region} was released too early"
+            assert released in self.scan.ever_ready, f"{region} was released too early"
         assert version > self.latest.get(region, 0), f"the version of {region} didn't rise"
         self.latest[region] = version
         super().release(region, version)
@@ -73,6 +90,11 @@ class CheckingStitcher(Stitcher):
         with self.scan.lock:
             assert self.scan.ready.get(region) != self.held[region], f"{region} hadn't changed"
         super().withdraw(region)
+
+    def end(self, finished, skipped):
+        with self.scan.lock:
+            assert (finished, skipped, self.held) in self.scan.ever_done, "it was never done so"
+        super().end(finished, skipped)
 
 
 class Camera:
@@ -105,6 +127,16 @@ class Camera:
         for tile in others:
             self.expose(tile)
 
+    def follow_plan(self):
+        for tile in self.rng.sample(self.share, len(self.share)):
+            if tile in self.scan.planned:
+                self.expose(tile)
+
+    def add_by_hand(self):
+        """Scans a few more tiles, whether or not they're planned or have been scanned before."""
+        for tile in self.rng.sample(self.share, 3):
+            self.expose(tile)
+
     def rescan_and_stall(self):
         """Rescans some tiles, and stops in the middle of one more."""
         self.resume()
@@ -133,7 +165,7 @@ def run_together(job, cameras, stitchers):
         stitcher.wait_to_hold(stitcher.scan.ready)
 
 
-busy = RecordedScan("busy", SIDE, SIDE, 20_000)
+busy = RecordedScan("busy", planned=set(TILES))
 all_cameras = [Camera(busy, number) for number in range(CAMERAS)]
 with CheckingStitcher(busy) as first, CheckingStitcher(busy, "--no-holes") as second:
     for step in [Camera.scan_all_but_one, *[Camera.rescan_and_stall] * ROUNDS, Camera.resume]:
@@ -141,3 +173,20 @@ with CheckingStitcher(busy) as first, CheckingStitcher(busy, "--no-holes") as se
 
     assert first.held.keys() == second.held.keys() == TILES_USED.keys()
     assert len(first.withdrawals) >= ROUNDS and len(second.withdrawals) >= ROUNDS
+    assert first.done is None and second.done is None
+
+# The plan is a disk, which leaves the regions at the corners with no planned tile.
+disk = RecordedScan("disk", planned={tile for tile in TILES if math.dist(tile, (5.5, 5.5)) < 4})
+with open("plan", "w") as plan:
+    for row in range(SIDE):
+        marks = ["#" if (column, row) in disk.planned else "." for column in range(SIDE)]
+        plan.write("".join(marks) + "\n")
+
+all_cameras = [Camera(disk, number) for number in range(CAMERAS)]
+with CheckingStitcher(disk, "--plan", "plan") as first:
+    with CheckingStitcher(disk, "--plan", "plan", "--no-holes") as second:
+        for step in [Camera.follow_plan, *[Camera.add_by_hand] * ROUNDS]:
+            run_together(step, all_cameras, [first, second])
+            totals = (len(disk.finished), len(disk.skipped))
+            first.wait_until(lambda: first.done == totals)
+            second.wait_until(lambda: second.done == totals)

@@ -39,10 +39,12 @@ def refusing_holes():
 
 
 refusing = refusing_holes()
+with open("plan", "w") as plan:
+    plan.write(("#" * 4 + "." * (COLUMNS - 4) + "\n") * ROWS)
 
 # With the second size, slots drift across the edges of blocks, and some stamps straddle one.
 for pixel_bytes in [100, 3 * 4096 - 41, 65536]:
-    feeds = set()
+    feeds, planned_feeds = set(), set()
     for allocation in ["sparse", "reserved", "zeros", "junk"]:
         scan = Scan(f"{allocation}-{pixel_bytes}", COLUMNS, ROWS, pixel_bytes)
         if allocation == "reserved":
@@ -54,9 +56,12 @@ for pixel_bytes in [100, 3 * 4096 - 41, 65536]:
         for options, env in [([], None), (["--no-holes"], None), ([], refusing)]:
             assert run("map", scan.path, *options, env=env)[0].startswith(picture + "\n"), scan.path
             feeds.add(run("watch", scan.path, "--once", *options, env=env)[0])
+            planned = ["--plan", "plan", "--region", "1", *options]
+            planned_feeds.add(run("watch", scan.path, "--once", *planned, env=env)[0])
         os.remove(scan.path)
 
     assert len(feeds) == 1 and feeds.pop().count("release ") >= 6
+    assert len(planned_feeds) == 1 and planned_feeds.pop().count(" skipped=") >= 6
 
 scan = Scan("mostly-empty", 100, 100, 1 << 20)
 scan.tile(40, 60, is_black=True)

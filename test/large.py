@@ -1,9 +1,10 @@
 #!/usr/bin/env python3
 """Watches a scan of a million tiles, in a file of a terabyte that's mostly holes."""
 import os
+import subprocess
 import time
 
-from scans import Scan, Stitcher, run
+from scans import PROGRAM, Scan, Stitcher, run
 
 scan = Scan("large", 1000, 1000, 1 << 20)
 if os.lseek(scan.file, 0, os.SEEK_HOLE) == scan.size:
@@ -26,5 +27,17 @@ with Stitcher("large", "--poll", "1h") as stitcher:
     scan.tile(999, 999, 2)
     stitcher.wait_until(lambda: stitcher.held.get("996-999 996-999") == 26)
     assert stitcher.withdrawals == ["996-999 996-999"]
+
+# Skipped tiles that are in a hole cost no reads.
+with open("plan", "w") as plan:
+    plan.write(("." * 1000 + "\r\n") * 900 + ("." * 900 + "#" * 100 + "\r\n") * 100)
+feed, reads = run("watch", "large", "--plan", "plan", "--until-done")
+assert feed.endswith("\ndone finished=10000 skipped=990000\n") and feed.count("release") == 25 * 25
+assert reads < 41_000, reads
+
+# A scan that's given as the plan is refused, without reading its terabyte.
+command = [PROGRAM, "map", "plan", "--plan", "large"]
+swapped = subprocess.run(command, capture_output=True, timeout=10)
+assert swapped.returncode == 1 and b"large: line 1 " in swapped.stderr, swapped
 
 os.remove("large")

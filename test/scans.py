@@ -66,6 +66,8 @@ class Stitcher:
         command = [PROGRAM, "watch", *arguments]
         self.process = subprocess.Popen(command, stdout=subprocess.PIPE, bufsize=0)
         self.held, self.withdrawals, self.unread = {}, [], b""
+        self.skipped = {}  # The skipped tiles that each region's latest release listed.
+        self.done = None  # The numbers of finished and skipped tiles, while `done` stands.
 
     def __enter__(self):
         return self
@@ -77,8 +79,17 @@ class Stitcher:
     def take(self, line):
         verb, *words = line.split()
         fields = dict(word.split("=") for word in words)
+        assert (verb == "resumed") == (self.done is not None), line
+        if verb == "resumed":
+            self.done = None
+            return
+        if verb == "done":
+            self.end(int(fields["finished"]), int(fields["skipped"]))
+            return
+
         region = f"{fields['columns']} {fields['rows']}"
         if verb == "release":
+            self.skipped[region] = fields.get("skipped", "")
             self.release(region, int(fields["version"]))
         elif verb == "withdraw":
             self.withdraw(region)
@@ -90,6 +101,9 @@ class Stitcher:
     def withdraw(self, region):
         del self.held[region]
         self.withdrawals.append(region)
+
+    def end(self, finished, skipped):
+        self.done = (finished, skipped)
 
     def read(self, seconds):
         """Takes the next lines, or returns False if nothing is printed in that time."""
