@@ -263,7 +263,8 @@ fn ScanFile.mark_skipped(self, edit grid: Grid, next_data: fn(Int) -> Extent?) {
   }
 }
 
-fn ScanFile.find_stamp(
+// Unless this is inlined, a look at a scan that's mostly holes takes twice as long.
+inline fn ScanFile.find_stamp(
   self,
   tile: Position,
   end: End,
