@@ -14,6 +14,9 @@ pub type ScanFile {
   pub readonly layout: Layout,
   plan: Plan? = none,
 }
+  claim if @plan is some(plan) {
+    plan.columns == @layout.columns and plan.rows == @layout.rows
+  }
 
 // The path no longer leads to the scan that was opened.
 pub data ScanGone {}
@@ -46,14 +49,17 @@ spec fn is_pass_of(found: Pass?, contents: [u8], layout: Layout, tile: Position,
   }
 }
 
-// Whether README.md's table gives the tile this state. Its pixels play no part.
-spec fn is_state_of(state: Tile, contents: [u8], layout: Layout, tile: Position) -> Bool {
-  has_no_stamp = every pass: Pass {
+spec fn has_no_stamp(contents: [u8], layout: Layout, tile: Position) -> Bool {
+  every pass: Pass {
     not has_stamp(contents, layout, tile, :opening, pass)
       and not has_stamp(contents, layout, tile, :closing, pass)
   }
+}
 
-  (state is :empty) == has_no_stamp and every pass: Pass {
+// Whether README.md's table gives the tile this state. Its pixels play no part, and `follows` says
+// which of the tiles with no stamp are skipped.
+spec fn is_state_of(state: Tile, contents: [u8], layout: Layout, tile: Position) -> Bool {
+  (state is :empty | :skipped) == has_no_stamp(contents, layout, tile) and every pass: Pass {
     (state == :finished(pass))
       == (has_stamp(contents, layout, tile, :opening, pass)
         and has_stamp(contents, layout, tile, :closing, pass))
@@ -69,6 +75,24 @@ spec fn describes(grid: Grid, contents: [u8], layout: Layout) -> Bool {
   }
 }
 
+// With no plan, every tile counts as planned.
+spec fn is_unplanned(plan: Plan?, column: Int, row: Int) -> Bool {
+  plan is some(given)
+    and 0 <= column < given.columns
+    and 0 <= row < given.rows
+    and not given.visits(column, row)
+}
+
+// Whether the grid calls no planned tile skipped, and no unplanned tile empty.
+spec fn follows(grid: Grid, plan: Plan?) -> Bool {
+  every row in 0..grid.rows {
+    every column in 0..grid.columns {
+      grid.at(column, row)
+        != if is_unplanned(plan, column, row) { Tile.empty } else { Tile.skipped }
+    }
+  }
+}
+
 pub fn ScanFile.open(path: Path, uses_holes: Bool) -> ScanFile {
   file = file_details.open_regular_file(path)
   layout = read_layout(file)
@@ -78,6 +102,8 @@ pub fn ScanFile.open(path: Path, uses_holes: Bool) -> ScanFile {
 
 // From now on, looks find the unplanned tiles that have no stamp skipped.
 pub fn ScanFile.set_plan(edit self, take plan: Plan) {
+  claim fails == (plan.columns != @layout.columns or plan.rows != @layout.rows)
+
   plan.check_fit(@layout)
   @plan = plan
 }
@@ -90,6 +116,11 @@ fn read_layout(file: io.File) -> Layout {
 
 pub fn ScanFile.look(self) -> Grid {
   claim never uses files except [files.read, holes.Holes]
+
+  // The cursor is never told of a hole that the file system didn't report.
+  claim every contents: List<u8> {
+    not holes.were_truthful(contents) or holes.answers_fit(contents)
+  }
 
   // In a file that stays the same, a tile that's found finished has both its stamps, even if the
   // file system lies about its holes.
@@ -104,17 +135,16 @@ pub fn ScanFile.look(self) -> Grid {
     }
   }
 
-  // The cursor is never told of a hole that the file system didn't report.
-  claim every contents: List<u8> {
-    not holes.were_truthful(contents) or holes.answers_fit(contents)
-  }
+  // Whatever is written meanwhile, a planned tile is never found skipped.
+  claim if succeeds { follows(result, @plan) }
 
   @look_with(from => holes.next_data(@probe, from))
 }
 
 // Only one grid describes a file, so looks that get truthful answers about holes, or none, agree.
-pub proof fn looks_agree(a: Grid, b: Grid, contents: [u8], layout: Layout) {
+pub proof fn looks_agree(a: Grid, b: Grid, contents: [u8], layout: Layout, plan: Plan?) {
   require describes(a, contents, layout) and describes(b, contents, layout)
+  require follows(a, plan) and follows(b, plan)
 
   claim every row in 0..layout.rows {
     every column in 0..layout.columns { a.at(column, row) == b.at(column, row) }
@@ -128,8 +158,16 @@ fn ScanFile.look_with(self, next_data: fn(Int) -> Extent?) -> Grid {
     }
   }
 
+  claim every contents: List<u8> {
+    if succeeds and io.holds(@file.name, contents) { is_backed_by(result, contents, @layout) }
+  }
+
   // No survey's findings are returned without being confirmed.
-  claim if succeeds { ScanFile.confirm returned _ }
+  claim if succeeds {
+    ScanFile.confirm returned _ and ScanFile.mark_skipped returned _
+  }
+
+  claim if succeeds { follows(result, @plan) }
 
   var grid = @survey(next_data)
   @confirm(edit grid)
@@ -158,6 +196,8 @@ fn ScanFile.survey(self, next_data: fn(Int) -> Extent?) -> Grid {
       describes(result, contents, @layout)
     }
   }
+
+  claim if succeeds { follows(result, none) }
 
   var grid = Grid.empty(@layout.columns, @layout.rows), cursor = Cursor.new()
   for row in 0..@layout.rows {
@@ -230,6 +270,8 @@ fn ScanFile.confirm(self, edit grid: Grid) {
     }
   }
 
+  claim if follows(old grid, none) { follows(grid, none) }
+
   for row in 0..@layout.rows {
     for column in 0..@layout.columns {
       tile = Position { column, row }
@@ -247,18 +289,75 @@ fn ScanFile.confirm(self, edit grid: Grid) {
 fn ScanFile.mark_skipped(self, edit grid: Grid, next_data: fn(Int) -> Extent?) {
   require grid.columns == @layout.columns and grid.rows == @layout.rows
 
+  // It changes just the unplanned tiles that were empty, and finds none of them finished.
+  claim if succeeds { is_marked_up_to(grid, old grid, @plan, 0, grid.rows) }
+
+  // Whatever the survey saw, such a tile is skipped if it has no stamp now, and only then.
+  claim every contents: List<u8> {
+    if succeeds and io.holds(@file.name, contents) and holes.answers_fit(contents) {
+      marks_fit(grid, old grid, contents, @layout)
+    }
+  }
+
   plan = @plan else return
   var cursor = Cursor.new()  // The holes that the survey found may have been filled since.
   for row in 0..@layout.rows {
+    invariant is_marked_up_to(grid, old grid, @plan, 0, row)
+    invariant every contents: List<u8> {
+      if io.holds(@file.name, contents) and holes.answers_fit(contents) {
+        cursor.fits(contents) and marks_fit(grid, old grid, contents, @layout)
+      }
+    }
+
     for column in 0..@layout.columns {
-      if grid.at(column, row) is not :empty or plan.visits(column, row) { continue }
+      invariant is_marked_up_to(grid, old grid, @plan, column, row)
+      invariant every contents: List<u8> {
+        if io.holds(@file.name, contents) and holes.answers_fit(contents) {
+          cursor.fits(contents) and marks_fit(grid, old grid, contents, @layout)
+        }
+      }
 
-      tile = Position { column, row }
-      opening = @find_stamp(tile, :opening, edit cursor, next_data)
-      closing = @find_stamp(tile, :closing, edit cursor, next_data)
+      if grid.at(column, row) is :empty and not plan.visits(column, row) {
+        tile = Position { column, row }
+        opening = @find_stamp(tile, :opening, edit cursor, next_data)
+        closing = @find_stamp(tile, :closing, edit cursor, next_data)
 
-      // Even with both its stamps, the tile may not have been finished when the survey ended.
-      grid.set(tile, if opening is none and closing is none { :skipped } else { :unfinished })
+        // Even with both its stamps, the tile may not have been finished when the survey ended.
+        grid.set(tile, if opening is none and closing is none { :skipped } else { :unfinished })
+      }
+    }
+  }
+}
+
+// Whether the grid is as it was surveyed, except that the unplanned empty tiles before this one are
+// now skipped or unfinished.
+spec fn is_marked_up_to(
+  grid: Grid,
+  surveyed: Grid,
+  plan: Plan?,
+  next_column: Int,
+  next_row: Int,
+) -> Bool {
+  grid.columns == surveyed.columns and grid.rows == surveyed.rows and every row in 0..grid.rows {
+    every column in 0..grid.columns {
+      is_earlier = row < next_row or (row == next_row and column < next_column)
+      if is_earlier and surveyed.at(column, row) is :empty and is_unplanned(plan, column, row) {
+        grid.at(column, row) is :skipped | :unfinished
+      } else {
+        grid.at(column, row) == surveyed.at(column, row)
+      }
+    }
+  }
+}
+
+// Whether each tile that has changed since the survey is skipped exactly if it has no stamp.
+spec fn marks_fit(grid: Grid, surveyed: Grid, contents: [u8], layout: Layout) -> Bool {
+  grid.columns == surveyed.columns and grid.rows == surveyed.rows and every row in 0..grid.rows {
+    every column in 0..grid.columns {
+      if grid.at(column, row) != surveyed.at(column, row) {
+        (grid.at(column, row) is :skipped)
+          == has_no_stamp(contents, layout, Position { column, row })
+      }
     }
   }
 }

@@ -59,6 +59,7 @@ pub fn judge(opening: Pass?, closing: Pass?) -> Tile {
   }
 
   claim (result is :empty) == (opening is none and closing is none)
+  claim result is not :skipped
 
   if opening != closing { return :unfinished }
   if opening is some(pass) { :finished(pass) } else { :empty }
