@@ -96,6 +96,20 @@ fn watch(path: Path, options: WatchOptions) {
 
   claim after ScanFile.look(_) failed _ { announce called }
 
+  // With --until-done, it stops at the first look that finds the scan done, and no sooner unless
+  // it's canceled as it waits.
+  claim before ScanFile.look(_) {
+    not (options.until_done and last ScanFile.look returned found and completion.all_settled(found))
+  }
+
+  claim if succeeds and options.until_done {
+    watcher.Alarm.wait returned false
+      or (last ScanFile.look returned found and completion.all_settled(found))
+  }
+
+  // Nothing is printed until the plan has been accepted.
+  claim before io.write_stdout(_) { options.plan is none or ScanFile.set_plan returned _ }
+
   settings = Settings {
     keeps_watching: not options.once,
     stops_when_done: options.until_done,

@@ -45,7 +45,23 @@ pub fn Plan.read(path: Path) -> Plan {
   Plan.parse(path, text)
 }
 
+spec fn is_sound(lines: [List<u8>]) -> Bool {
+  lines.any(line => line.has('#')) and every line in lines {
+    line.size == lines[0].size and every mark in line { mark == '#' or mark == '.' }
+  }
+}
+
+// Whether the plan has a tile for each character, and visits just those that are a #.
+spec fn Plan.is_drawn_by(self, lines: [List<u8>]) -> Bool {
+  @rows == lines.size and every row, line in lines {
+    @columns == line.size and every column, mark in line { @visits(column, row) == (mark == '#') }
+  }
+}
+
 pub fn Plan.parse(path: Path, text: [u8]) -> Plan {
+  claim succeeds == is_sound(text.line_list())
+  claim if succeeds { result.is_drawn_by(text.line_list()) }
+
   lines = text.lines()
   for index, line in lines {
     if line.skip(0, marks) < line.size {

@@ -6,20 +6,20 @@ import ./layout { Coordinate, Position, Side }
 pub data Region { left: Coordinate, top: Coordinate, right: Coordinate, bottom: Coordinate }
 
 // The number of regions that have this tile as one of their own.
-spec fn owners(regions: [Region], column: Int, row: Int) -> Int {
+pub spec fn owners(regions: [Region], column: Int, row: Int) -> Int {
   regions.count(region => region.owns(column, row))
 }
 
-spec fn Region.owns(self, column: Int, row: Int) -> Bool {
+pub spec fn Region.owns(self, column: Int, row: Int) -> Bool {
   @left <= column <= @right and @top <= row <= @bottom
 }
 
 // Whether a tile is at most one step from the region, in any of the eight directions.
-spec fn Region.uses(self, column: Int, row: Int) -> Bool {
+pub spec fn Region.uses(self, column: Int, row: Int) -> Bool {
   @left - column <= 1 and column - @right <= 1 and @top - row <= 1 and row - @bottom <= 1
 }
 
-spec fn may_stitch(region: Region, grid: Grid) -> Bool {
+pub spec fn may_stitch(region: Region, grid: Grid) -> Bool {
   all_settled(region, grid) and any_own_finished(region, grid)
 }
 
@@ -156,6 +156,14 @@ fn Region.has_finished_tile(self, grid: Grid) -> Bool {
 
 // The skipped tiles that a region uses, row by row.
 pub fn Region.skipped_tiles(self, grid: Grid) -> List<Position> {
+  claim every tile: Position {
+    result.has(tile)
+      == (tile.column < grid.columns
+        and tile.row < grid.rows
+        and @uses(tile.column, tile.row)
+        and grid.at(tile.column, tile.row) is :skipped)
+  }
+
   used = @with_border(grid)
   var tiles = List<Position>()
   for row in used.top..used.bottom + 1 {
@@ -205,7 +213,7 @@ pub fn Region.version(self, grid: Grid) -> Int {
 }
 
 // A region's version rises if a tile that it uses has gone on to a later pass, and none has gone
-// back.
+// back. A skipped tile counts as being in pass 0.
 pub proof fn rescan_raises_version(region: Region, before: Grid, after: Grid, tile: Position) {
   require before.columns == after.columns and before.rows == after.rows
   require tile.column < after.columns
@@ -215,9 +223,10 @@ pub proof fn rescan_raises_version(region: Region, before: Grid, after: Grid, ti
   require every row in 0..after.rows {
     every column in 0..after.columns {
       if region.uses(column, row) {
-        before.at(column, row) is :finished(was)
-          and after.at(column, row) is :finished(now)
-          and was <= now
+        (before.at(column, row) is :skipped and after.at(column, row) is :skipped | :finished(_))
+          or (before.at(column, row) is :finished(was)
+            and after.at(column, row) is :finished(now)
+            and was <= now)
       }
     }
   }
