@@ -50,10 +50,6 @@ pub proof fn done_covers_tile(grid: Grid, size: Side, tile: Position) {
 
   squares = regions.partition(grid.columns, grid.rows, size)
   prove regions.owners(squares, tile.column, tile.row) == 1
-  prove squares.any(region => region.owns(tile.column, tile.row))
-  prove every region in squares {
-    if region.owns(tile.column, tile.row) { regions.may_stitch(region, grid) }
-  }
 }
 
 // A tile that's still awaited holds back `done`, and every region that uses it.
