@@ -21,7 +21,7 @@ The second program is a stand-in microscope, which takes about ten seconds. Ctrl
 
 - A region is **released** when its own tiles are finished, and so are all that touch it.
 - It's **withdrawn** when any of those tiles is rescanned, and released again when they're all finished. A rescan can begin at any moment, so a stitcher has to drop its work on a region that's withdrawn.
-- Its **version** rises with each such rescan, unless a wiped tile starts again from pass 1.
+- Its **version** rises with each such rescan.
 - A watcher that's restarted releases the ready regions again, with the same versions if nothing has changed. It doesn't know what the last one released, so a stitcher has to treat each `scan` line as withdrawing everything.
 - If output fails, nothing more is printed, not even withdrawals. The last line may be cut short, so a stitcher has to ignore a line that has no newline.
 
@@ -36,15 +36,54 @@ The second program is a stand-in microscope, which takes about ten seconds. Ctrl
 | Option | Command | What it does |
 |-|-|-|
 | `--region 4` | watch | Sets the width and height of a region, in tiles |
+| `--plan FILE` | both | Says which tiles the stage will visit, as below |
 | `--once` | watch | Looks once, and exits |
+| `--until-done` | watch | Exits with 0 after the first `done`, withdrawing nothing. Without a plan, every tile counts as planned. It can't be used with `--once` |
 | `--follow` | map | Draws the map again whenever it changes |
 | `--poll 2s` | both | Sets the longest wait between looks, since writes through a mapping or from another machine send no change event |
 | `--no-holes` | both | Reads every stamp, as on a file system that can't report holes |
 
-The exit code is 1 if the scan can't be read or is lost, or output fails, and 2 for a wrong command line.
+The exit code is 1 if the scan can't be read or is lost, the plan is refused, or output fails, and 2 for a wrong command line.
+
+## Following a plan
+The stage skips bare glass. A plan has a line for each row and a character for each tile: `#` if the stage will visit it, and `.` if not. Lines end in LF or CRLF, and the last needs no ending. Here's a planned scan from start to end:
+
+    printf '%s\n' '..####..' '.######.' '..####..' > tmp/oval.plan
+    tmp/microscope tmp/oval.scan --columns 8 --rows 3 --rescans 0 --plan tmp/oval.plan &
+    tmp/tiles watch tmp/oval.scan --plan tmp/oval.plan --until-done
+
+The watcher prints this and exits. The id and the order of the releases vary.
+
+    scan id=84907350572349571 columns=8 rows=3
+    release columns=4-7 rows=0-2 version=10 skipped=6:0,7:0,7:1,6:2,7:2
+    release columns=0-3 rows=0-2 version=10 skipped=0:0,1:0,0:1,0:2,1:2
+    done finished=14 skipped=10
+
+`tmp/tiles map tmp/oval.scan --plan tmp/oval.plan` then draws:
+
+    --####--
+    -######-
+    --####--
+
+    . 0 empty   o 0 unfinished   # 14 complete   R 0 rescanned   - 10 skipped
+
+- A tile is **skipped** while it's both unplanned and empty. An unplanned tile that has a stamp counts like any other, since operators add tiles by hand.
+- A region is released when every tile that it uses is finished or skipped, and at least one of its own is finished. A tile that starts or stops being skipped withdraws the regions that use it.
+- Skipped tiles add nothing to the version. Their slots may hold leftovers, so `skipped=` lists those that the region uses, as column:row, row by row.
+- A look that finds every tile finished or skipped ends with **`done`**, which isn't repeated while nothing changes. A rescan or an added tile may still follow, which `--until-done` doesn't wait for.
+- The next look that finds any tile changed begins with **`resumed`**, and may itself end with `done`. Losing a scan that's done also prints `resumed` before the withdrawals. Neither line is printed without `--plan` or `--until-done`.
+
+The plan is read once, before any wait for the scan. It's refused if it can't be read, has any other character, has lines of different lengths, has no `#`, or has other columns or rows than the scan.
+
+## Limits
+- Stamps vouch for pixels only if the microscope's writes become visible in order, which a power cut can break.
+- A microscope mustn't reuse a tile's pass number, even after a wipe, or the rescan may go unseen.
+- After a wipe, a version can fall or repeat, so stitchers go by the withdrawals.
+- Only the header (65,535 by 65,535 tiles) and memory limit a scan's size. At its peak, `watch` needs about 18 bytes for each tile, even an empty one, and 1 more with a plan. That's nearly 2 GB for 10,000 by 10,000. Smaller regions cost more, up to about 130 bytes a tile with `--region 1`, and so does listing skipped tiles, at about 20 bytes each. `map` needs about 8 bytes a tile.
+- If memory runs out, the program says so and exits with 102, unless the kernel kills it first. Either way, nothing is withdrawn.
 
 ## How it looks
-A change event (inotify) says when to look, and the holes (`SEEK_DATA`) say which stamps needn't be read. The stamps alone decide a tile's state. An event doesn't say what changed, and a rescan fills no hole, so each look reads the stamps of every tile that has been written.
+A change event (inotify) says when to look, and the holes (`SEEK_DATA`) say which stamps needn't be read. The stamps alone decide a tile's state. An event doesn't say what changed, and a rescan fills no hole, so each look reads the stamps of every tile that has been written. It then checks the finished and skipped tiles again, so that each release and `done` was true at some one moment, unless stamps were wiped during that look.
 
 With the stamps in the page cache, a look at a million tiles took 0.03 s when all were holes, and 2 s when all were finished. With `--no-holes` the empty scan took 3 to 5 s.
 
@@ -60,7 +99,7 @@ A microscope gives each scan a new id. For each tile it writes the opening stamp
 
 | A tile that has | is |
 |-|-|
-| neither of its stamps | empty |
+| neither of its stamps | empty, or skipped if a plan leaves it out |
 | one stamp, or two from different passes | unfinished |
 | both stamps from pass 1 | complete |
 | both stamps from one later pass | rescanned |
@@ -68,18 +107,30 @@ A microscope gives each scan a new id. For each tile it writes the opening stamp
 Complete and rescanned tiles are *finished*.
 
 ## What's proved
-**Tiles.** These cover a look that succeeds, at a file that stays the same meanwhile, given the header as it was read.
+**Plans.** These start from the bytes that were read.
+- A plan is accepted exactly if it has only `#` and `.`, lines of one length and at least one `#`. It then visits just the tiles that are a `#`.
+- The watcher takes a plan exactly if it has the scan's columns and rows, and `watch` prints nothing on standard output before that.
+
+**Tiles.** These cover a look that succeeds, at a file that stays the same meanwhile, given the header and the plan as they were read.
 - A tile is found finished only if both of its own stamps are there, from one pass of this scan. That holds whatever the file system says about holes. Zeros are never a stamp.
-- If all that's reported as a hole is zeros, every tile is found empty, unfinished or finished as the table above says, and in the right pass. So a black tile is found finished, and a look finds the same whether all the holes are reported, or some, or none.
+- If all that's reported as a hole is zeros, every tile is found empty, skipped, unfinished or finished as the table above says, and in the right pass. So a black tile is found finished, and a look finds the same whether all the holes are reported, or some, or none.
+- A planned tile is never found skipped. That holds even if the file changes during the look.
 
 **Regions.** These start from what the looks found, and stop before the lines are printed.
 - Regions are squares of the size that `--region` gives, counted from the top left tile and cut short at the scan's edges. Each tile belongs to exactly one.
-- Between two looks, a released region is withdrawn if a tile that it uses has changed, and only then. After the withdrawals and releases, a stitcher that was up to date holds exactly the regions whose own and bordering tiles are finished. Both lists go row by row, with no region twice.
-- A region's version is the sum of the passes of the tiles that it uses. It rises if one of them has gone on to a later pass and none has gone back, and stays the same if none has changed.
+- Between two looks, a released region is withdrawn if a tile that it uses has changed, and only then. After the withdrawals and releases, a stitcher that was up to date holds exactly the regions whose own and bordering tiles are finished or skipped, with at least one of their own finished. Both lists go row by row, with no region twice.
+- A region's version is the sum of the passes of the tiles that it uses, where a skipped tile's is 0. It rises if one of them has gone on to a later pass and none has gone back, and stays the same if none has changed.
+- The skipped tiles that are listed for a region are just those that it uses.
 
-**Watching.** To announce a look is to apply the region rules and print their answer. That step itself is only tested.
+**Done.** These also start from what the looks found, and stop before the lines are printed.
+- A look that finds a change gives `done` exactly if every tile is finished or skipped, and `resumed` exactly if that was so at the look before. One that finds no change gives neither.
+- An empty or unfinished tile holds back `done`, and every region that uses it.
+- When a scan is done, every finished tile belongs to a region that an up-to-date stitcher holds.
+
+**Watching.** To announce a look is to apply the rules for regions and `done`, and print their answer. That step itself is only tested.
 - `watch` announces each look before it takes another or ends, and compares it with the one before, or at first with an empty scan.
 - If a look fails, `watch` announces an empty scan, so that every region is withdrawn. It announces nothing else.
+- With `--until-done`, `watch` takes no look after one that finds the scan done. It doesn't succeed before that, unless its wait is canceled.
 - Nothing is written to standard output after a write to it has failed.
 
 No proof rules out a panic, or running out of memory.
@@ -94,6 +145,8 @@ The compiler checks that the watcher's Stet code only reads files. src/holes.c, 
 - That a look at a sound file succeeds, and that src/holes.c reports only real holes. test/holes.py compares real files that are sparse, reserved or fully written, and also makes `lseek` fail. test/probe.py makes its `open` fail, or lead to another file.
 - That watching leaves a real scan as it was. test/read_only.py compares its bytes, allocation and modification time, and checks that a running watcher has it open only for reading.
 - Looking at a file while it's being written: the tiles that one look finds finished were all finished at the same moment. A test tries any three writes or wipes of two tiles' stamps during a look, and test/cameras.py checks each release and withdrawal, as it arrives, against what four cameras have written so far.
+- That each release and `done` was true at some one moment, skipped tiles included. A test tries any four writes to a planned and an unplanned tile during a look, and test/cameras.py checks a planned scan while tiles are added to it.
+- Reading the plan's file and handing it to the looks, the line or sizes that a refusal gives, the order of `skipped=`, the numbers after `done`, and the stand-in microscope.
 - That change events and polling notice every change, and that a look fails when the scan is lost. test/live.py uses real events.
 - Reading the header, the letters that mark a stamp, the printed lines and the map. A test makes output fail at each byte of a short feed.
 
