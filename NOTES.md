@@ -1,5 +1,8 @@
 # Notes
 
+## Open questions
+- Should `map --save` refuse to replace the plan, as it does the scan? The ticket says that FILE is replaced, and no rule protects a plan, so today `--plan a.plan --save a.plan` leaves the map in a.plan.
+
 ## Rules that must always hold
 1. A tile counts as finished only when its own opening and closing stamps are there, from the same pass of this scan. Allocated space, pixels and leftovers from another scan never count.
 2. A finished black tile is finished, even if its pixels take up no space.
@@ -7,10 +10,12 @@
 4. Rescanning a tile withdraws every released region that uses it, and no other, even if the rescan was over before the watcher looked. So does a tile that starts or stops being skipped.
 5. The results are the same whether or not the file system reports holes.
 6. No change goes unnoticed, even if no change event reports it.
-7. Watching never changes the scan file.
+7. Watching never changes the scan file. So `map --save` refuses a FILE that is the scan, under any name or through any link, as a map that can't be saved.
 8. A plan never hides a tile. One that's planned or has a stamp holds back `done`, and every region that uses it, until it's finished.
 9. When `done` is printed, every finished tile is in a region that the stitcher holds.
 10. Even while the microscope writes, each release and `done` was true at some one moment, unless stamps were wiped during that look. The tiles that one look finds finished were all finished at once, wipes or not.
+11. Once `map --save FILE` has saved a map, a display that opens and reads FILE always gets one whole map, even if `map` is killed.
+12. When `map --save FILE` prints a map, FILE already holds it.
 
 ## Other rules
 - Regions are squares counted from the top left tile, and those at the right and bottom edges may be smaller. The edge of the scan needs no border.
@@ -23,4 +28,7 @@
 - A signal ends the watcher without withdrawing anything.
 - If change events aren't available, the watcher says so once and polls. If holes aren't, it silently reads every stamp.
 - A plan is taken byte for byte, so a byte-order mark, a CR with no LF after it and a blank line at the end are all refused.
+- If the FILE of `--save` is a symbolic link, the file that it leads to is replaced, and the link stays. A folder, a pipe or a device is refused, even /dev/null.
+- If a map is saved but can't be printed, FILE keeps it.
+- If someone else changes or removes FILE, `map --follow` doesn't save it again until the map changes.
 - The stand-in microscope never overwrites a file. Its plan has to fit `--columns` and `--rows`, and doesn't set them.
