@@ -10,14 +10,15 @@ import ./feed
 import ./grid { Grid }
 import ./holes
 import ./layout { HeaderProblem, Side }
+import ./map_file { TargetIsScan }
 import ./plans { BadPlan, Plan }
 import ./progress
 import ./regions { Region }
 import ./scan_file { ScanFile, ScanGone }
 import ./watcher { Settings }
 
-// Apart from asking for holes, the watcher only reads files.
-claim never uses files except [files.read, holes.Holes]
+// Apart from asking for holes and saving the map, the program only reads files.
+claim never uses files except [files.read, holes.Holes, map_file.save]
 
 // A write that fails may have stopped partway through a line, so nothing is printed after it.
 claim before io.write_stdout(_) { not (io.write_stdout failed _) }
@@ -40,6 +41,7 @@ data WatchOptions {
 
 data MapOptions {
   plan: cli.File?,                // a file that marks the tiles that the stage will visit with #
+  save: cli.File?,                // also put the map in this file, replacing what was there
   follow: Bool,                   // draw the map again whenever it changes
   poll: Interval = default_poll,  // the longest wait between two looks at the file
   no_holes: Bool,                 // read every stamp, without asking where the holes are
@@ -53,7 +55,9 @@ WatchOptions is cli.Cli {
   region as "--region TILES", plan as "--plan FILE", poll as "--poll DURATION"
 }
 
-MapOptions is cli.Cli { plan as "--plan FILE", poll as "--poll DURATION" }
+MapOptions is cli.Cli {
+  plan as "--plan FILE", save as "--save FILE", poll as "--poll DURATION"
+}
 
 // This isn't a plain io.Error, so that it can be told from a failure to read the scan.
 data OutputLost { cause: io.Error }
@@ -62,6 +66,8 @@ const default_poll = 2s
 const clear_screen = "\x1b[H\x1b[2J"
 
 fn watch(path: Path, options: WatchOptions) {
+  claim never uses files except [files.read, holes.Holes]
+
   // The region rules are given squares of the size that was asked for.
   claim before announce(squares, known, _) {
     squares == regions.partition(known.columns, known.rows, options.region)
@@ -142,17 +148,22 @@ fn announce(all_regions: [Region], before: Grid, after: Grid, reports_done: Bool
 }
 
 fn show_map(path: Path, options: MapOptions) {
+  claim if options.save is none { map_file.save never called }
+
   settings = Settings {
     keeps_watching: options.follow,
     uses_holes: not options.no_holes,
     poll: options.poll,
   }
 
+  scan = open_scan(path, options.plan, settings)
   redraws = options.follow and Terminal.is_terminal(:output)
   var shown = ""
-  watcher.each_look(open_scan(path, options.plan, settings), settings, grid => {
+  watcher.each_look(scan, settings, grid => {
     picture = progress.draw(grid, has_plan: options.plan is not none)
     if picture == shown { return }
+
+    if options.save is some(file) { map_file.save(file.path(), picture, scan) }
 
     separator = if redraws { clear_screen } else if shown.is_empty() { "" } else { "\n" }
     print("{separator}{picture}")
@@ -177,13 +188,14 @@ fn print(text: Str) {
 // Runs a command on a scan file, reports any failure, and returns the exit code.
 fn run_on(
   path: Path,
-  command: fn(Path) fails HeaderProblem | BadPlan | ScanGone | OutputLost | io.Error,
+  command: fn(Path) fails HeaderProblem | BadPlan | ScanGone | TargetIsScan | OutputLost | io.Error,
 ) -> u8 {
   command(path) catch e {
     message = match e {
       HeaderProblem(problem) => "{path.display()}: {problem.message}"
       BadPlan(refusal) => refusal.message()
       ScanGone(_) => "{path.display()}: the scan was removed, replaced or cut short"
+      TargetIsScan(target) => "{target.path.display()}: the map can't be saved over the scan"
       OutputLost(lost) => lost.cause.unquoted()
       io.Error(error) => error.unquoted()
     }

@@ -1,6 +1,8 @@
 // These tests run the real main on a simulated machine.
+import file_details
 import server/scenarios {
-  CommandResult, HostProcess, main_host, remove_file, run_command, start_command, wait, write_file,
+  CommandResult, HostProcess, main_host, read_file, read_file_bytes, remove_file, run_command,
+  start_command, wait, write_file,
 }
 import system { Disks, FakeDisk }
 import tasks
@@ -376,6 +378,149 @@ test "a map that's followed is drawn again only when it changes" with scenarios 
     expect news(process, edit seen)
       == "\n##..\n\n. 2 empty   o 0 unfinished   # 2 complete   R 0 rescanned\n"
     expect on_terminal.terminal_output().count(clear_screen) == 2
+  })
+}
+
+const first_map = "#o..\n\n. 2 empty   o 1 unfinished   # 1 complete   R 0 rescanned\n"
+const second_map = "##..\n\n. 2 empty   o 0 unfinished   # 2 complete   R 0 rescanned\n"
+const notice = "No scan is running.\n"
+
+// A simulated machine starts with a folder named data.
+fn names_in(folder: Path) -> Text {
+  main_host().run_function(() => {
+    names = io.list_names(folder) catch e { panic("the listing failed: {e}") }
+    names.join(" ")
+  })
+}
+
+fn make_link(target: Path, at: Path) {
+  main_host().run_function(() => {
+    file_details.make_symlink(target, at) catch e { panic("the link failed: {e}") }
+  })
+}
+
+test "--save creates a file that holds what's printed" with scenarios {
+  with_scan("b2o b..", () => {
+    picture = "#Ro\n#..\n\n. 2 empty   o 1 unfinished   # 2 complete   R 1 rescanned\n"
+    expect names_in(".") == "data scan"
+    expect run_command("map scan --save wall.txt") == CommandResult { stdout: picture }
+    expect read_file("wall.txt") == picture
+    expect names_in(".") == "data scan wall.txt"
+  })
+}
+
+test "--save replaces a longer file, and follows the plan" with scenarios {
+  with_planned_scan("b2o b..", "###\n##.\n", () => {
+    write_file("wall.txt", notice.repeat(8))
+    legend = ". 1 empty   o 1 unfinished   # 2 complete   R 1 rescanned   - 1 skipped"
+    picture = "#Ro\n#.-\n\n{legend}\n"
+    expect run_command("map scan --plan plan --save wall.txt") == CommandResult { stdout: picture }
+    expect read_file("wall.txt") == picture
+  })
+}
+
+test "--save replaces a map in another folder, by its name or through a link" with scenarios {
+  with_scan("..", () => {
+    write_file("display/wall.txt", first_map)
+    make_link("display/wall.txt", "link")
+    picture = "..\n\n. 2 empty   o 0 unfinished   # 0 complete   R 0 rescanned\n"
+    expect run_command("map scan --no-holes --save {each("display/wall.txt", "link")}")
+      == CommandResult { stdout: picture }
+    expect read_file("display/wall.txt") == picture
+  })
+}
+
+test "a map that can't be saved isn't printed, and nothing is created" with scenarios {
+  with_scan("b2o b..", () => {
+    write_file("display/wall.txt", first_map)
+    expect run_command("map scan --follow --save nowhere/wall.txt")
+      == failure("nowhere/wall.txt: no such file or folder")
+    expect run_command("map scan --save display") == failure("display: it's a folder")
+    expect names_in(".") == "data display scan" and names_in("display") == "wall.txt"
+    expect read_file("display/wall.txt") == first_map
+  })
+}
+
+test "a refused scan or plan neither creates nor changes the saved file" with scenarios {
+  (arguments, message) = each(
+    ("missing.scan", "./missing.scan: no such file or folder"),
+    ("plan --follow", "plan: it isn't a scan file"),
+    ("scan --plan missing", "missing: no such file or folder"),
+    ("scan --plan plan", "plan: the plan is 2 by 1 tiles, but the scan is 1 by 1"),
+  )
+
+  with_planned_scan("1", "##", () => {
+    write_file("wall.txt", first_map)
+    expect run_command("map {arguments} --save {each("wall.txt", "new.txt")}") == failure(message)
+    expect read_file("wall.txt") == first_map and names_in(".") == "data plan scan wall.txt"
+  })
+}
+
+test "watch --save is a wrong command line" with scenarios {
+  with_scan("b2o b..", () => {
+    outcome = run_command("watch scan --once --save wall.txt")
+    expect outcome.exit_code == 2 and outcome.stdout == "" and outcome.stderr.contains("--save")
+    expect names_in(".") == "data scan"
+  })
+}
+
+test "a followed map is saved once there's a scan, then only when it changes" with scenarios {
+  with_scan(".", () => {
+    remove_file("scan")
+    process = start_command("map scan --follow --save wall.txt")
+    var seen: Size = 0
+    expect news(process, edit seen) == "" and read_file("wall.txt") is none
+
+    write_file("scan", file_of("1o.."))
+    expect news(process, edit seen) == first_map and read_file("wall.txt") == first_map
+
+    write_file("wall.txt", notice)  // Another save would replace this.
+    write([strip.pixels(2, 0)])
+    expect news(process, edit seen) == "" and read_file("wall.txt") == notice
+
+    write([strip.closing(1, 0, 1)])
+    expect news(process, edit seen) == "\n{second_map}" and read_file("wall.txt") == second_map
+
+    remove_file("scan")
+    expect news(process, edit seen) == "" and process.exit_code() == 1
+    expect read_file("wall.txt") == second_map
+  })
+}
+
+test "a terminal's screen codes aren't saved" with scenarios {
+  with_scan("1o..", () => {
+    process = start_command("map scan --follow --save wall.txt", has_terminal: true)
+    wait(3s)
+    expect read_file("wall.txt") == first_map
+    write([strip.closing(1, 0, 1)])
+    wait(3s)
+    expect read_file("wall.txt") == second_map
+    expect process.terminal_output().count(clear_screen) == 2
+  })
+}
+
+test "the map is never saved over the scan" with scenarios {
+  (scan, target) = (each("scan", "link"), each("scan", "./scan", "link"))
+  with_scan("1o..", () => {
+    make_link("scan", "link")
+    expect run_command("map {scan} --save {target}")
+      == failure("{target}: the map can't be saved over the scan")
+    expect read_file_bytes("scan") == file_of("1o..")
+  })
+}
+
+test "a saved file that becomes a link to the scan is refused from then on" with scenarios {
+  with_scan("1o..", () => {
+    process = start_command("map scan --follow --save wall.txt")
+    var seen: Size = 0
+    expect news(process, edit seen) == first_map
+
+    remove_file("wall.txt")
+    make_link("scan", "wall.txt")
+    write([strip.closing(1, 0, 1)])
+    expect news(process, edit seen) == "" and process.exit_code() == 1
+    expect process.stderr() == "tiles: wall.txt: the map can't be saved over the scan\n"
+    expect read_file_bytes("scan") == file_of("11..")
   })
 }
 

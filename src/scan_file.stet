@@ -108,6 +108,12 @@ pub fn ScanFile.set_plan(edit self, take plan: Plan) {
   @plan = plan
 }
 
+// Whether the path leads to this scan, or to a file that has taken its name since the last look.
+pub fn ScanFile.is_at(self, path: Path) -> Bool {
+  named = io.stat(path) else return false
+  named.is_same_file(@file.stat()) or io.is_same_file(path, @path)
+}
+
 fn read_layout(file: io.File) -> Layout {
   var header = [u8(0); header_size]
   size = file.read_at(0, edit header)

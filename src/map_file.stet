@@ -1,0 +1,18 @@
+// Keeps the progress map in a file that a display may read at any moment.
+import file_changes
+import ./scan_file { ScanFile }
+
+pub data TargetIsScan { path: Path }
+
+// Replaces the file in one step. If this fails, the file is as it was.
+pub fn save(path: Path, picture: Str, scan: ScanFile) {
+  if scan.is_at(path) { fail TargetIsScan { path } }
+
+  // io.save won't do. It writes straight to a device, and it syncs the folder after its rename, so
+  // it can fail with the file already replaced. Syncing just the contents is enough for a power cut
+  // to leave a whole map, though it may be an earlier one.
+  file_changes.save_by_writer(path, durable: false, (edit file) => {
+    file.add(picture)
+    file.sync()
+  })
+}
