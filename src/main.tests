@@ -1,8 +1,8 @@
 // These tests run the real main on a simulated machine.
 import file_details
 import server/scenarios {
-  CommandResult, HostProcess, main_host, read_file, read_file_bytes, remove_file, run_command,
-  start_command, wait, write_file,
+  CommandResult, HostProcess, check_all_or_nothing, check_concurrent, main_host, read_file,
+  read_file_bytes, remove_file, run_command, start_command, wait, write_file,
 }
 import system { Disks, FakeDisk }
 import tasks
@@ -496,6 +496,50 @@ test "a terminal's screen codes aren't saved" with scenarios {
     wait(3s)
     expect read_file("wall.txt") == second_map
     expect process.terminal_output().count(clear_screen) == 2
+  })
+}
+
+test "a kill or a failing disk leaves the old map or the new" with scenarios {
+  with_scan("11..", () => {
+    if each(true, false) {
+      expect run_command("map scan --save wall.txt").stdout == second_map
+    }
+
+    write_file("scan", file_of("111o"))
+
+    // A power cut may bring an earlier map back even after a save, so map_file.tests tries those.
+    check_all_or_nothing("map scan --save wall.txt", except: [:power_loss], second_run_lasts: false)
+  })
+}
+
+test "two runs that save to one file at once both succeed, and leave one map" with scenarios {
+  with_scan("1o..", () => {
+    write_file("other", file_of("11 12"))
+    check_concurrent("map scan --save wall.txt", "map other --save wall.txt")
+  })
+}
+
+test "if the disk fills up, a followed map ends with its last map still saved" with scenarios {
+  with_scan("1o..", () => {
+    process = start_command("map scan --follow --save wall.txt")
+    var seen: Size = 0
+    expect news(process, edit seen) == first_map
+
+    main_host().edit_disk(disk => disk.free_bytes = 10)
+    write([strip.closing(1, 0, 1)])
+    expect news(process, edit seen) == "" and process.exit_code() == 1
+    expect process.stderr() == "tiles: wall.txt: the disk is full\n"
+    expect read_file("wall.txt") == first_map and names_in(".") == "data scan wall.txt"
+  })
+}
+
+test "a map that can't be printed has already been saved" with scenarios {
+  with_scan("1o..", () => {
+    process = start_command("map scan --follow --save wall.txt", has_piped_output: true)
+    wait(3s)
+    process.close_output()
+    write([strip.closing(1, 0, 1)])
+    expect process.wait_for_exit(3s) == 1 and read_file("wall.txt") == second_map
   })
 }
 

@@ -1,12 +1,14 @@
 // Keeps the progress map in a file that a display may read at any moment.
 import file_changes
+import io
 import ./scan_file { ScanFile }
 
 pub data TargetIsScan { path: Path }
 
-// Replaces the file in one step. If this fails, the file is as it was.
+// Replaces the file in one step. If this fails, the failure names the file, which is as it was.
 pub fn save(path: Path, picture: Str, scan: ScanFile) {
-  if scan.is_at(path) { fail TargetIsScan { path } }
+  is_scan = scan.is_at(path) catch e { fail io.error(path, e.reason) }
+  if is_scan { fail TargetIsScan { path } }
 
   // io.save won't do. It writes straight to a device, and it syncs the folder after its rename, so
   // it can fail with the file already replaced. Syncing just the contents is enough for a power cut

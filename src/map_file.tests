@@ -14,3 +14,32 @@ test "if a new scan takes the name just after a look, neither scan is saved over
   expect save("moved", "a map", scan) fails TargetIsScan { .. }
   expect io.read("moved") == file_of("1") and io.read("scan") == file_of("o")
 }
+
+test "whichever disk call fails, a save replaces the file or else names it and leaves it alone" {
+  Fs.files["scan"] = file_of("1")
+  scan = ScanFile.open("scan", uses_holes: false)
+  save("wall.txt", "old map", scan)
+
+  good_calls = each(0..=40)
+  Fs.failing_calls = [good_calls]
+  save("wall.txt", "new map", scan) catch io.Error(error) {
+    expect error.unquoted().contains("wall.txt") and io.read_text("wall.txt") == "old map"
+    return
+  }
+
+  // The last run's fault is never reached, so every call has had its turn.
+  if good_calls == 40 { expect not Fs.failing_calls.is_empty() }
+  Fs.failing_calls = []
+  expect io.read_text("wall.txt") == "new map"
+}
+
+test "a power cut during or after a save leaves a whole map" {
+  Fs.files["scan"] = file_of("1")
+  scan = ScanFile.open("scan", uses_holes: false)
+  io.save("wall.txt", "old map")
+
+  Disk.power_loss_after = each(0..10)
+  save("wall.txt", "a longer new map", scan) catch io.Error(_) {}
+  Disk.restart(each(0..10))
+  expect io.read_text("wall.txt") is "old map" | "a longer new map"
+}

@@ -22,6 +22,10 @@ print(f"one look took {time.monotonic() - started:.2f} s and {reads} reads")
 assert picture.endswith(". 990000 empty   o 0 unfinished   # 10000 complete   R 0 rescanned\n")
 assert reads < 41_000, reads  # Each stamp of a finished tile is read twice.
 
+assert run("map", "large", "--save", "wall.txt")[0] == picture
+with open("wall.txt") as wall:
+    assert wall.read() == picture
+
 with Stitcher("large", "--poll", "1h") as stitcher:
     stitcher.wait_until(lambda: len(stitcher.held) == 24 * 24)
     scan.tile(999, 999, 2)

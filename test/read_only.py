@@ -64,6 +64,7 @@ for allocation in ["sparse", "reserved", "zeros"]:
 
     for options in [[], ["--no-holes"]]:
         assert run("map", scan.path, *options)[0].startswith("###o..\nRRR...\n")
+        run("map", scan.path, "--save", "wall.txt", *options)
         assert "release" in run("watch", scan.path, "--region", "2", "--once", *options)[0]
         expect_unchanged(scan, before)
 
