@@ -150,6 +150,23 @@ fn announce(all_regions: [Region], before: Grid, after: Grid, reports_done: Bool
 fn show_map(path: Path, options: MapOptions) {
   claim if options.save is none { map_file.save never called }
 
+  // All that's saved is the latest look's map, in the file that was asked for.
+  claim before map_file.save(target, saved, _) {
+    options.save is some(file)
+      and identical(target, file.path())
+      and last ScanFile.look returned found
+      and saved == progress.draw(found, has_plan: options.plan is not none)
+  }
+
+  // Each map is saved before it's printed.
+  claim before io.write_stdout(text) {
+    options.save is none
+      or (last map_file.save(_, saved, _) returned _
+        and (text == saved or text == "\n{saved}" or text == "{clear_screen}{saved}"))
+  }
+
+  claim if succeeds { map_file.save never failed }
+
   settings = Settings {
     keeps_watching: options.follow,
     uses_holes: not options.no_holes,

@@ -7,6 +7,10 @@ pub data TargetIsScan { path: Path }
 
 // Replaces the file in one step. If this fails, the failure names the file, which is as it was.
 pub fn save(path: Path, picture: Str, scan: ScanFile) {
+  claim before file_changes.save_by_writer(target, _, _) {
+    ScanFile.is_at(_, target) returned false
+  }
+
   is_scan = scan.is_at(path) catch e { fail io.error(path, e.reason) }
   if is_scan { fail TargetIsScan { path } }
 
