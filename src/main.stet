@@ -159,6 +159,7 @@ fn show_map(path: Path, options: MapOptions) {
   }
 
   // Each map is saved before it's printed.
+  claim never uses Stdout except [io.write_stdout]
   claim before io.write_stdout(text) {
     options.save is none
       or (last map_file.save(_, saved, _) returned _
