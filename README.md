@@ -40,10 +40,11 @@ The second program is a stand-in microscope, which takes about ten seconds. Ctrl
 | `--once` | watch | Looks once, and exits |
 | `--until-done` | watch | Exits with 0 after the first `done`, withdrawing nothing. Without a plan, every tile counts as planned. It can't be used with `--once` |
 | `--follow` | map | Draws the map again whenever it changes |
+| `--save FILE` | map | Also keeps the map in FILE, as below |
 | `--poll 2s` | both | Sets the longest wait between looks, since writes through a mapping or from another machine send no change event |
 | `--no-holes` | both | Reads every stamp, as on a file system that can't report holes |
 
-The exit code is 1 if the scan can't be read or is lost, the plan is refused, or output fails, and 2 for a wrong command line.
+The exit code is 1 if the scan can't be read or is lost, the plan is refused, the map can't be saved, or output fails, and 2 for a wrong command line.
 
 ## Following a plan
 The stage skips bare glass. A plan has a line for each row and a character for each tile: `#` if the stage will visit it, and `.` if not. Lines end in LF or CRLF, and the last needs no ending. Here's a planned scan from start to end:
@@ -74,6 +75,18 @@ The watcher prints this and exits. The id and the order of the releases vary.
 - The next look that finds any tile changed begins with **`resumed`**, and may itself end with `done`. Losing a scan that's done also prints `resumed` before the withdrawals. Neither line is printed without `--plan` or `--until-done`.
 
 The plan is read once, before any wait for the scan. It's refused if it can't be read, has any other character, has lines of different lengths, has no `#`, or has other columns or rows than the scan.
+
+## Keeping the map in a file
+For a display that rereads a text file, run:
+
+    tmp/tiles map tmp/demo.scan --follow --save tmp/wall.txt
+
+This creates or replaces tmp/wall.txt, which then holds just what plain `map` prints, with no screen codes. Standard output is the same as without `--save`, and each map is saved before it's printed. With `--follow`, that's after the first look, and then whenever the map changes.
+
+- A display that opens the file and reads it gets one whole map, even if `map` is killed. It has to open the file again each time, since each map is a new file that takes the old one's name and permissions.
+- `map` needs to be able to write in the file's folder. A kill may leave a hidden file there, which the next save removes. A power cut may undo the latest saves.
+- The file is left alone until there's a first map, and keeps the last one if the scan is lost.
+- If a map can't be saved, it isn't printed, the file stays as it was, and `map` exits with 1 and a message that names the file. No folder is created, and saving over the scan itself is refused.
 
 ## Limits
 - Stamps vouch for pixels only if the microscope's writes become visible in order, which a power cut can break.
@@ -133,13 +146,19 @@ Complete and rescanned tiles are *finished*.
 - With `--until-done`, `watch` takes no look after one that finds the scan done. It doesn't succeed before that, unless its wait is canceled.
 - Nothing is written to standard output after a write to it has failed.
 
+**Saving the map.** These stop where a map is handed over to be saved. Drawing it and replacing the file are only tested.
+- With `--save`, all that `map` prints on standard output is the map that it has just saved successfully, with at most a blank line or the code that clears the screen before it.
+- All that it saves is the map of its latest look, to the file that `--save` names. So it saves nothing before a look has succeeded, or without `--save`.
+- If a save fails, `map` fails.
+
 No proof rules out a panic, or running out of memory.
 
-The compiler checks that the watcher's Stet code only reads files. src/holes.c, which asks where the holes are, isn't covered by that or by any proof. It runs inside the program, so the proofs rely on it leaving the program's memory alone.
+The compiler checks that the watcher's Stet code only reads files, except where `map` saves its map. src/holes.c, which asks where the holes are, isn't covered by that or by any proof. It runs inside the program, so the proofs rely on it leaving the program's memory alone.
 
 ## What's checked as it runs
 - The header's checksum and the file's length, and after each look, that the path still leads to the same file with the same header.
 - That src/holes.c has opened the same file as the watcher. If it hasn't, every stamp is read.
+- Before each save, that the map's file isn't the scan. That can't cover a scan that's moved there during the save.
 
 ## What's only tested
 - That a look at a sound file succeeds, and that src/holes.c reports only real holes. test/holes.py compares real files that are sparse, reserved or fully written, and also makes `lseek` fail. test/probe.py makes its `open` fail, or lead to another file.
@@ -148,6 +167,7 @@ The compiler checks that the watcher's Stet code only reads files. src/holes.c, 
 - That each release and `done` was true at some one moment, skipped tiles included. A test tries any four writes to a planned and an unplanned tile during a look, and test/cameras.py checks a planned scan while tiles are added to it.
 - Reading the plan's file and handing it to the looks, the line or sizes that a refusal gives, the order of `skipped=`, the numbers after `done`, and the stand-in microscope.
 - That change events and polling notice every change, and that a look fails when the scan is lost. test/live.py uses real events.
+- That a save replaces the file whole, or else fails and leaves it as it was, and that `--follow` saves just when the map changes. Tests try a kill, a power cut and a failing disk at each step of a save, and two saves at once. test/display.py reads a real file while `map` replaces it and is killed.
 - Reading the header, the letters that mark a stamp, the printed lines and the map. A test makes output fail at each byte of a short feed.
 
 No test uses a network file system.
