@@ -120,6 +120,8 @@ A microscope gives each scan a new id. For each tile it writes the opening stamp
 Complete and rescanned tiles are *finished*.
 
 ## What's proved
+A *look* is one reading of the scan, which finds the state of every tile. A region *uses* its own tiles and those that touch it.
+
 **Plans.** These start from the bytes that were read.
 - A plan is accepted exactly if it has only `#` and `.`, lines of one length and at least one `#`. It then visits just the tiles that are a `#`.
 - The watcher takes a plan exactly if it has the scan's columns and rows, and `watch` prints nothing on standard output before that.
@@ -140,13 +142,13 @@ Complete and rescanned tiles are *finished*.
 - An empty or unfinished tile holds back `done`, and every region that uses it.
 - When a scan is done, every finished tile belongs to a region that an up-to-date stitcher holds.
 
-**Watching.** To announce a look is to apply the rules for regions and `done`, and print their answer. That step itself is only tested.
-- `watch` announces each look before it takes another or ends, and compares it with the one before, or at first with an empty scan.
-- If a look fails, `watch` announces an empty scan, so that every region is withdrawn. It announces nothing else.
-- With `--until-done`, `watch` takes no look after one that finds the scan done. It doesn't succeed before that, unless its wait is canceled.
+**Watching.** These say which looks `watch` reports on. Turning a look into the right printed lines is only tested.
+- `watch` reports on each look before it takes another or ends successfully. It compares each with the one before, and the first with an empty scan.
+- If a look fails, `watch` reports as if the scan were empty, which withdraws every region. Otherwise it reports only on what a look found.
+- With `--until-done`, `watch` takes no look after one that finds the scan done. It can succeed sooner only if a wait between looks tells it to stop. That an ordinary wait never does is only tested.
 - Nothing is written to standard output after a write to it has failed.
 
-**Saving the map.** These stop where a map is handed over to be saved. Drawing it and replacing the file are only tested.
+**Saving the map.** These limit what `map` may save and print. That it does produce a map, draws it correctly and replaces the file whole is only tested.
 - With `--save`, all that `map` prints on standard output is the map that it has just saved successfully, with at most a blank line or the code that clears the screen before it.
 - All that it saves is the map of its latest look, to the file that `--save` names. So it saves nothing before a look has succeeded, or without `--save`.
 - If a save fails, `map` fails.
@@ -168,6 +170,6 @@ The compiler checks that the watcher's Stet code only reads files, except where 
 - Reading the plan's file and handing it to the looks, the line or sizes that a refusal gives, the order of `skipped=`, the numbers after `done`, and the stand-in microscope.
 - That change events and polling notice every change, and that a look fails when the scan is lost. test/live.py uses real events.
 - That a save replaces the file whole, or else fails and leaves it as it was, and that `--follow` saves just when the map changes. Tests try a kill, a power cut and a failing disk at each step of a save, and two saves at once. test/display.py reads a real file while `map` replaces it and is killed.
-- Reading the header, the letters that mark a stamp, the printed lines and the map. A test makes output fail at each byte of a short feed.
+- Reading the command line and the header, the exit codes, the letters that mark a stamp, the printed lines and the map. A test makes output fail at each byte of a short feed.
 
 No test uses a network file system.
