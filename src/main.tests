@@ -568,6 +568,27 @@ test "a saved file that becomes a link to the scan is refused from then on" with
   })
 }
 
+test "the map is never saved over another scan, even one that's cut short" with scenarios {
+  (options, target, contents) =
+    each(("", "b.scan", file_of("bo")), (" --follow", "old/cut.dat", copy "TILESCN1".bytes))
+
+  with_scan("b2. 1b.", () => {
+    write_file(target, contents)
+    expect run_command("map scan{options} --save {target}")
+      == failure("{target}: the map can't be saved over a scan")
+    expect read_file_bytes(target) == contents
+  })
+}
+
+test "a file that only looks like a scan is replaced" with scenarios {
+  with_scan("b2. 1b.", () => {
+    write_file("notes.scan", "TILESCN is how TILESCN1 begins.\n")
+    picture = "#R.\n##.\n\n. 2 empty   o 0 unfinished   # 3 complete   R 1 rescanned\n"
+    expect run_command("map scan --save notes.scan") == CommandResult { stdout: picture }
+    expect read_file("notes.scan") == picture
+  })
+}
+
 test "everything is withdrawn if the file can no longer be read" with scenarios {
   with_scan("111.", () => {
     process = start_command("watch scan --region 2")
