@@ -393,11 +393,13 @@ fn names_in(folder: Path) -> Text {
   })
 }
 
-fn make_link(target: Path, at: Path) {
+fn on_machine(change: fn() fails io.Error) {
   main_host().run_function(() => {
-    file_details.make_symlink(target, at) catch e { panic("the link failed: {e}") }
+    change() catch e { panic("the change failed: {e}") }
   })
 }
+
+fn make_link(target: Path, at: Path) { on_machine(() => file_details.make_symlink(target, at)) }
 
 test "--save creates a file that holds what's printed" with scenarios {
   with_scan("b2o b..", () => {
@@ -586,6 +588,68 @@ test "a file that only looks like a scan is replaced" with scenarios {
     picture = "#R.\n##.\n\n. 2 empty   o 0 unfinished   # 3 complete   R 1 rescanned\n"
     expect run_command("map scan --save notes.scan") == CommandResult { stdout: picture }
     expect read_file("notes.scan") == picture
+  })
+}
+
+// The ways that a file can come to be the one named wall.txt.
+type Route = renamed | hard_link | soft_link | two_links
+
+fn lead_wall_to(file: Path, route: Route) {
+  match route {
+    :renamed => on_machine(() => io.rename(file, "wall.txt"))
+    :hard_link => on_machine(() => file_details.make_hard_link(file, "wall.txt"))
+    :soft_link => make_link(file, "wall.txt")
+    :two_links => {
+      make_link(file, "link")
+      make_link("link", "wall.txt")
+    }
+  }
+}
+
+type Turn = first_save | later_save
+
+// Follows a scan into wall.txt, and calls `meddle` just before the save of `second_map`. Returns
+// how the run ended, with what it printed since then, or none if it printed that map and went on.
+fn save_after(options: Str, turn: Turn, meddle: fn()) -> CommandResult? {
+  if turn is :first_save { remove_file("scan") }
+  process = start_command("map scan --follow --save wall.txt{options}")
+  var seen: Size = 0
+  _ = news(process, edit seen)
+  if turn is :later_save { remove_file("wall.txt") }
+
+  meddle()
+  write([Write { at: 0, bytes: file_of("11..") }])
+  stdout = news(process, edit seen)
+  if process.exit_code() is none and stdout.ends_with(second_map) { return none }
+
+  messages = process.stderr().trim_prefix("tiles: waiting for scan: it doesn't exist yet\n")
+  CommandResult { exit_code: process.exit_code() else 0, stdout, stderr: copy messages }
+}
+
+type MagicSize = Int where 0 <= it <= 8
+
+const unreadable = "it can't be read to tell whether it's a scan: access is denied"
+
+test "a save replaces a file exactly if it can tell that it isn't a scan" (
+  magic_size: MagicSize,
+  rest: List<u8>,
+  is_readable: Bool,
+  route: Route,
+  turn: Turn,
+) with scenarios {
+  contents = concat(["TILESCN1".bytes[..magic_size], rest])
+  with_scan("1o..", () => {
+    write_file("other", contents)
+    if not is_readable { on_machine(() => file_details.chmod("other", 0o200)) }
+    ending = save_after("", turn, () => lead_wall_to("other", route))
+
+    on_machine(() => file_details.chmod("wall.txt", 0o600))
+    if is_readable and not contents.starts_with("TILESCN1") {
+      expect ending is none and read_file("wall.txt") == second_map
+    } else {
+      reason = if is_readable { "the map can't be saved over a scan" } else { unreadable }
+      expect ending == failure("wall.txt: {reason}") and read_file_bytes("wall.txt") == contents
+    }
   })
 }
 
