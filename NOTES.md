@@ -16,6 +16,7 @@
 10. Even while the microscope writes, each release and `done` was true at some one moment, unless stamps were wiped during that look. The tiles that one look finds finished were all finished at once, wipes or not.
 11. Once `map --save FILE` has saved a map, a display that opens and reads FILE always gets one whole map, even if `map` is killed.
 12. When `map --save FILE` prints a map, FILE already holds it.
+13. Saving a map never changes a file that's already a scan, which is any whose first eight bytes are `TILESCN1`. A FILE that can't be read to tell is refused too.
 
 ## Other rules
 - Regions are squares counted from the top left tile, and those at the right and bottom edges may be smaller. The edge of the scan needs no border.

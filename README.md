@@ -86,11 +86,13 @@ This creates or replaces tmp/wall.txt, which then holds just what plain `map` pr
 - A display that opens the file and reads it gets one whole map, even if `map` is killed. It has to open the file again each time, since each map is a new file that takes the old one's name and permissions.
 - `map` needs to be able to write in the file's folder. A kill may leave a hidden file there, which the next save removes. A power cut may undo the latest saves.
 - The file is left alone until there's a first map, and keeps the last one if the scan is lost.
-- If a map can't be saved, it isn't printed, the file stays as it was, and `map` exits with 1 and a message that names the file. No folder is created, and saving over the scan itself is refused.
+- If a map can't be saved, it isn't printed, the file stays as it was, and `map` exits with 1 and a message that names the file. No folder is created.
+- Before every save, the file is refused in that way if it's a scan, through any link. That's the one being read, or any file whose first eight bytes are `TILESCN1`. So is a file that can't be read to tell.
 
 ## Limits
 - Stamps vouch for pixels only if the microscope's writes become visible in order, which a power cut can break.
 - A microscope mustn't reuse a tile's pass number, even after a wipe, or the rescan may go unseen.
+- `--save` doesn't recognize another scan before it has its first eight bytes, nor any scan that's moved to the map's file during a save. Either would be replaced.
 - After a wipe, a version can fall or repeat, so stitchers go by the withdrawals.
 - Only the header (65,535 by 65,535 tiles) and memory limit a scan's size. At its peak, `watch` needs about 18 bytes for each tile, even an empty one, and 1 more with a plan. That's nearly 2 GB for 10,000 by 10,000. Smaller regions cost more, up to about 130 bytes a tile with `--region 1`, and so does listing skipped tiles, at about 20 bytes each. `map` needs about 8 bytes a tile.
 - If memory runs out, the program says so and exits with 102, unless the kernel kills it first. Either way, nothing is withdrawn.
@@ -160,7 +162,7 @@ The compiler checks that the watcher's Stet code only reads files, except where 
 ## What's checked as it runs
 - The header's checksum and the file's length, and after each look, that the path still leads to the same file with the same header.
 - That src/holes.c has opened the same file as the watcher. If it hasn't, every stamp is read.
-- Before each save, that the map's file isn't the scan. That can't cover a scan that's moved there during the save.
+- Before each save, that the map's file isn't a scan.
 
 ## What's only tested
 - That a look at a sound file succeeds, and that src/holes.c reports only real holes. test/holes.py compares real files that are sparse, reserved or fully written, and also makes `lseek` fail. test/probe.py makes its `open` fail, or lead to another file.

@@ -1,7 +1,7 @@
 // The scan file's header, and where that puts each tile. README.md describes the format.
 import crc
 
-const magic = "TILESCN1"
+pub const magic = "TILESCN1"
 const checksum_at = 24
 pub const header_size = 28
 pub const stamp_size = 20

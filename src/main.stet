@@ -10,7 +10,7 @@ import ./feed
 import ./grid { Grid }
 import ./holes
 import ./layout { HeaderProblem, Side }
-import ./map_file { TargetIsScan }
+import ./map_file { SaveRefused }
 import ./plans { BadPlan, Plan }
 import ./progress
 import ./regions { Region }
@@ -206,14 +206,14 @@ fn print(text: Str) {
 // Runs a command on a scan file, reports any failure, and returns the exit code.
 fn run_on(
   path: Path,
-  command: fn(Path) fails HeaderProblem | BadPlan | ScanGone | TargetIsScan | OutputLost | io.Error,
+  command: fn(Path) fails HeaderProblem | BadPlan | ScanGone | SaveRefused | OutputLost | io.Error,
 ) -> u8 {
   command(path) catch e {
     message = match e {
       HeaderProblem(problem) => "{path.display()}: {problem.message}"
       BadPlan(refusal) => refusal.message()
       ScanGone(_) => "{path.display()}: the scan was removed, replaced or cut short"
-      TargetIsScan(target) => "{target.path.display()}: the map can't be saved over the scan"
+      SaveRefused(refused) => refused.message()
       OutputLost(lost) => lost.cause.unquoted()
       io.Error(error) => error.unquoted()
     }

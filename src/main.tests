@@ -606,6 +606,17 @@ fn lead_wall_to(file: Path, route: Route) {
   }
 }
 
+// Unlike read_file, this follows links. It also lifts any ban on reading.
+fn wall_bytes() -> List<u8> {
+  var contents = List<u8>()
+  on_machine(() => {
+    file_details.chmod(file_details.resolve_link("wall.txt"), 0o600)
+    contents = io.read("wall.txt")
+  })
+
+  contents
+}
+
 type Turn = first_save | later_save
 
 // Follows a scan into wall.txt, and calls `meddle` just before the save of `second_map`. Returns
@@ -618,7 +629,11 @@ fn save_after(options: Str, turn: Turn, meddle: fn()) -> CommandResult? {
   if turn is :later_save { remove_file("wall.txt") }
 
   meddle()
-  write([Write { at: 0, bytes: file_of("11..") }])
+  match turn {
+    :first_save => write_file("scan", file_of("11.."))
+    :later_save => write([strip.closing(1, 0, 1)])
+  }
+
   stdout = news(process, edit seen)
   if process.exit_code() is none and stdout.ends_with(second_map) { return none }
 
@@ -643,12 +658,12 @@ test "a save replaces a file exactly if it can tell that it isn't a scan" (
     if not is_readable { on_machine(() => file_details.chmod("other", 0o200)) }
     ending = save_after("", turn, () => lead_wall_to("other", route))
 
-    on_machine(() => file_details.chmod("wall.txt", 0o600))
+    held = wall_bytes()
     if is_readable and not contents.starts_with("TILESCN1") {
-      expect ending is none and read_file("wall.txt") == second_map
+      expect ending is none and held == second_map.bytes
     } else {
       reason = if is_readable { "the map can't be saved over a scan" } else { unreadable }
-      expect ending == failure("wall.txt: {reason}") and read_file_bytes("wall.txt") == contents
+      expect ending == failure("wall.txt: {reason}") and held == contents
     }
   })
 }

@@ -1,18 +1,33 @@
 // Keeps the progress map in a file that a display may read at any moment.
 import file_changes
+import file_details
 import io
+import system
+import ./layout { magic }
 import ./scan_file { ScanFile }
 
-pub data TargetIsScan { path: Path }
+pub data SaveRefused { path: Path, reason: Refusal }
+
+pub type Refusal = this_scan | other_scan | unreadable(system.FsError)
+
+pub fn SaveRefused.message(self) -> Text {
+  reason: Text = match @reason {
+    :this_scan => "the map can't be saved over the scan"
+    :other_scan => "the map can't be saved over a scan"
+    :unreadable(cause) => "it can't be read to tell whether it's a scan: {cause}"
+  }
+
+  "{@path.display()}: {reason}"
+}
 
 // Replaces the file in one step. If this fails, the failure names the file, which is as it was.
 pub fn save(path: Path, picture: Str, scan: ScanFile) {
   claim before file_changes.save_by_writer(target, _, _) {
-    ScanFile.is_at(_, target) returned false
+    ScanFile.is_at(_, target) returned false and leads_to_scan(target) returned false
   }
 
-  is_scan = scan.is_at(path) catch e { fail io.error(path, e.reason) }
-  if is_scan { fail TargetIsScan { path } }
+  refusal = find_refusal(path, scan) catch e { fail io.error(path, e.reason) }
+  if refusal is some(reason) { fail SaveRefused { path, reason } }
 
   // io.save won't do. It writes straight to a device, and it syncs the folder after its rename, so
   // it can fail with the file already replaced. Syncing just the contents is enough for a power cut
@@ -21,4 +36,22 @@ pub fn save(path: Path, picture: Str, scan: ScanFile) {
     file.add(picture)
     file.sync()
   })
+}
+
+// Says why the file has to be left as it is, if it does.
+fn find_refusal(path: Path, scan: ScanFile) -> Refusal? {
+  if scan.is_at(path) { return :this_scan }
+
+  is_scan = leads_to_scan(path) catch e { return :unreadable(e.reason) }
+  if is_scan { :other_scan } else { none }
+}
+
+// The rest of the header plays no part, since a damaged scan's tiles may still be recovered.
+fn leads_to_scan(path: Path) -> Bool {
+  file = file_details.open_regular_file(path) catch e {
+    if e.reason is :missing | :not_folder | :is_folder | :not_file { return false }
+    fail e
+  }
+
+  file.read_exact(0, magic.size) is some(start) and start == magic.bytes
 }

@@ -10,8 +10,8 @@ test "if a new scan takes the name just after a look, neither scan is saved over
   io.rename("scan", "moved")
   io.save("scan", file_of("o"))
 
-  expect save("scan", "a map", scan) fails TargetIsScan { .. }
-  expect save("moved", "a map", scan) fails TargetIsScan { .. }
+  expect save("scan", "a map", scan) fails SaveRefused { reason: :this_scan, .. }
+  expect save("moved", "a map", scan) fails SaveRefused { reason: :this_scan, .. }
   expect io.read("moved") == file_of("1") and io.read("scan") == file_of("o")
 }
 
@@ -22,8 +22,13 @@ test "whichever disk call fails, a save replaces the file or else names it and l
 
   good_calls = each(0..=40)
   Fs.failing_calls = [good_calls]
-  save("wall.txt", "new map", scan) catch io.Error(error) {
-    expect error.unquoted().contains("wall.txt") and io.read_text("wall.txt") == "old map"
+  save("wall.txt", "new map", scan) catch e {
+    message = match e {
+      io.Error(error) => error.unquoted()
+      SaveRefused(refused) => refused.message()
+    }
+
+    expect message.contains("wall.txt") and io.read_text("wall.txt") == "old map"
     return
   }
 

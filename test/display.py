@@ -101,4 +101,10 @@ os.symlink(".", "here")
 os.mkfifo("pipe")
 for target in ["scan", "hard", "soft", "here/scan", "pipe", "/dev/null", "/dev/stdout"]:
     expect_refused(target)
+
+other = Scan("other", 2, 1, 100, scan_id=78)
+os.symlink("other", "to-other")
+for target in ["other", "to-other"]:
+    expect_refused(target)
+assert os.path.getsize("other") == other.size
 assert os.path.samefile("scan", "hard") and finished_in(run("map", "scan")[0]) == displayed()
