@@ -591,6 +591,28 @@ test "a file that only looks like a scan is replaced" with scenarios {
   })
 }
 
+test "the map is never saved over the plan, though it may replace a copy" with scenarios {
+  (options, target) = each(("", "plans/a.plan"), (" --follow", "plans/../plans/a.plan"))
+  with_scan("b2. 1b.", () => {
+    write_file("plans/a.plan", "##.\n##.\n")
+    expect run_command("map scan --plan plans/a.plan{options} --save {target}")
+      == failure("{target}: the map can't be saved over the plan")
+    expect run_command("watch scan --plan plans/a.plan --once").stdout == """
+      scan id=77 columns=3 rows=2
+      release columns=0-2 rows=0-1 version=5 skipped=2:0,2:1
+      done finished=4 skipped=2
+
+      """
+
+    write_file("copy.plan", "##.\n##.\n")
+    legend = ". 0 empty   o 0 unfinished   # 3 complete   R 1 rescanned   - 2 skipped"
+    picture = "#R-\n##-\n\n{legend}\n"
+    expect run_command("map scan --plan plans/a.plan --save copy.plan")
+      == CommandResult { stdout: picture }
+    expect read_file("copy.plan") == picture
+  })
+}
+
 // The ways that a file can come to be the one named wall.txt.
 type Route = renamed | hard_link | soft_link | two_links
 
