@@ -641,8 +641,9 @@ fn wall_bytes() -> List<u8> {
 
 type Turn = first_save | later_save
 
-// Follows a scan into wall.txt, and calls `meddle` just before the save of `second_map`. Returns
-// how the run ended, with what it printed since then, or none if it printed that map and went on.
+// Follows a scan into wall.txt, and calls `meddle` just before its second tile is finished. Returns
+// how the run ended, with what it printed since then, or none if it printed the new map and went
+// on.
 fn save_after(options: Str, turn: Turn, meddle: fn()) -> CommandResult? {
   if turn is :first_save { remove_file("scan") }
   process = start_command("map scan --follow --save wall.txt{options}")
@@ -657,7 +658,7 @@ fn save_after(options: Str, turn: Turn, meddle: fn()) -> CommandResult? {
   }
 
   stdout = news(process, edit seen)
-  if process.exit_code() is none and stdout.ends_with(second_map) { return none }
+  if process.exit_code() is none and stdout.contains("##..\n\n") { return none }
 
   messages = process.stderr().trim_prefix("tiles: waiting for scan: it doesn't exist yet\n")
   CommandResult { exit_code: process.exit_code() else 0, stdout, stderr: copy messages }
@@ -686,6 +687,37 @@ test "a save replaces a file exactly if it can tell that it isn't a scan" (
     } else {
       reason = if is_readable { "the map can't be saved over a scan" } else { unreadable }
       expect ending == failure("wall.txt: {reason}") and held == contents
+    }
+  })
+}
+
+// What has become of the plan's own name since the plan was read.
+type PlanName = kept | removed | taken_by_new_plan
+
+test "a save replaces a file exactly if it isn't this run's plan, whatever it's called by then"
+    with scenarios {
+  (route, turn, name) = (each(Route.all), each(Turn.all), each(PlanName.all))
+  with_planned_scan("1o..", "####", () => {
+    // These are the file that was read, a copy of it, and whatever has its name now.
+    target: Path = each("same", "copy", "plan")
+    if target.display() == "plan" and (name is :removed or route is :renamed) { return }
+
+    write_file("copy", "####")
+    ending = save_after(" --plan plan", turn, () => {
+      on_machine(() => {
+        file_details.make_hard_link("plan", "same")
+        if name is :removed { io.remove("plan") }
+        if name is :taken_by_new_plan { io.save("plan", "####") }
+      })
+
+      lead_wall_to(target, route)
+    })
+
+    if target.display() == "copy" {
+      expect ending is none and wall_bytes().starts_with("##..\n\n")
+    } else {
+      expect ending == failure("wall.txt: the map can't be saved over the plan")
+      expect wall_bytes() == "####".bytes
     }
   })
 }
