@@ -1,7 +1,7 @@
 # Notes
 
 ## Open questions
-- Should `map --save` refuse to replace the plan, as it does the scan? The ticket says that FILE is replaced, and no rule protects a plan, so today `--plan a.plan --save a.plan` leaves the map in a.plan.
+None.
 
 ## Rules that must always hold
 1. A tile counts as finished only when its own opening and closing stamps are there, from the same pass of this scan. Allocated space, pixels and leftovers from another scan never count.
@@ -16,7 +16,7 @@
 10. Even while the microscope writes, each release and `done` was true at some one moment, unless stamps were wiped during that look. The tiles that one look finds finished were all finished at once, wipes or not.
 11. Once `map --save FILE` has saved a map, a display that opens and reads FILE always gets one whole map, even if `map` is killed.
 12. When `map --save FILE` prints a map, FILE already holds it.
-13. Saving a map never changes a file that's already a scan, which is any whose first eight bytes are `TILESCN1`. A FILE that can't be read to tell is refused too.
+13. Saving a map never changes a file that's already a scan, which is any whose first eight bytes are `TILESCN1`, or this run's plan. A FILE that can't be read to tell is refused too.
 
 ## Other rules
 - Regions are squares counted from the top left tile, and those at the right and bottom edges may be smaller. The edge of the scan needs no border.
@@ -30,6 +30,7 @@
 - If change events aren't available, the watcher says so once and polls. If holes aren't, it silently reads every stamp.
 - A plan is taken byte for byte, so a byte-order mark, a CR with no LF after it and a blank line at the end are all refused.
 - If the FILE of `--save` is a symbolic link, the file that it leads to is replaced, and the link stays. A folder, a pipe or a device is refused, even /dev/null.
+- To `--save`, this run's plan is both the file that was read, even if it has been renamed, and any file that has taken its name since. `map --save` keeps the plan open for that.
 - If a map is saved but can't be printed, FILE keeps it.
 - If someone else changes or removes FILE, `map --follow` doesn't save it again until the map changes.
 - The stand-in microscope never overwrites a file. Its plan has to fit `--columns` and `--rows`, and doesn't set them.

@@ -87,7 +87,7 @@ This creates or replaces tmp/wall.txt, which then holds just what plain `map` pr
 - `map` needs to be able to write in the file's folder. A kill may leave a hidden file there, which the next save removes. A power cut may undo the latest saves.
 - The file is left alone until there's a first map, and keeps the last one if the scan is lost.
 - If a map can't be saved, it isn't printed, the file stays as it was, and `map` exits with 1 and a message that names the file. No folder is created.
-- Before every save, the file is refused in that way if it's a scan, through any link. That's the one being read, or any file whose first eight bytes are `TILESCN1`. So is a file that can't be read to tell.
+- Before every save, the file is refused in that way if it's a scan, through any link. That's the one being read, or any file whose first eight bytes are `TILESCN1`. So is a file that can't be read to tell, and this run's plan, under any name or through any link. Any other file is replaced, even a copy of the plan.
 
 ## Limits
 - Stamps vouch for pixels only if the microscope's writes become visible in order, which a power cut can break.
@@ -162,7 +162,7 @@ The compiler checks that the watcher's Stet code only reads files, except where 
 ## What's checked as it runs
 - The header's checksum and the file's length, and after each look, that the path still leads to the same file with the same header.
 - That src/holes.c has opened the same file as the watcher. If it hasn't, every stamp is read.
-- Before each save, that the map's file isn't a scan.
+- Before each save, that the map's file isn't a scan or this run's plan.
 
 ## What's only tested
 - That a look at a sound file succeeds, and that src/holes.c reports only real holes. test/holes.py compares real files that are sparse, reserved or fully written, and also makes `lseek` fail. test/probe.py makes its `open` fail, or lead to another file.

@@ -11,7 +11,7 @@ import ./grid { Grid }
 import ./holes
 import ./layout { HeaderProblem, Side }
 import ./map_file { SaveRefused }
-import ./plans { BadPlan, Plan }
+import ./plans { BadPlan, Plan, PlanFile }
 import ./progress
 import ./regions { Region }
 import ./scan_file { ScanFile, ScanGone }
@@ -151,7 +151,7 @@ fn show_map(path: Path, options: MapOptions) {
   claim if options.save is none { map_file.save never called }
 
   // All that's saved is the latest look's map, in the file that was asked for.
-  claim before map_file.save(target, saved, _) {
+  claim before map_file.save(target, saved, _, _) {
     options.save is some(file)
       and identical(target, file.path())
       and last ScanFile.look returned found
@@ -162,7 +162,7 @@ fn show_map(path: Path, options: MapOptions) {
   claim never uses Stdout except [io.write_stdout]
   claim before io.write_stdout(text) {
     options.save is none
-      or (last map_file.save(_, saved, _) returned _
+      or (last map_file.save(_, saved, _, _) returned _
         and (text == saved or text == "\n{saved}" or text == "{clear_screen}{saved}"))
   }
 
@@ -174,6 +174,12 @@ fn show_map(path: Path, options: MapOptions) {
     poll: options.poll,
   }
 
+  plan = if options.save is not none and options.plan is some(file) {
+    PlanFile.open(file.path())
+  } else {
+    none
+  }
+
   scan = open_scan(path, options.plan, settings)
   redraws = options.follow and Terminal.is_terminal(:output)
   var shown = ""
@@ -181,7 +187,7 @@ fn show_map(path: Path, options: MapOptions) {
     picture = progress.draw(grid, has_plan: options.plan is not none)
     if picture == shown { return }
 
-    if options.save is some(file) { map_file.save(file.path(), picture, scan) }
+    if options.save is some(file) { map_file.save(file.path(), picture, scan, plan) }
 
     separator = if redraws { clear_screen } else if shown.is_empty() { "" } else { "\n" }
     print("{separator}{picture}")

@@ -722,6 +722,20 @@ test "a save replaces a file exactly if it isn't this run's plan, whatever it's 
   })
 }
 
+test "saving goes on if the plan is out of reach once it has been read" with scenarios {
+  with_planned_scan("1o..", "####", () => {
+    write_file("wall.txt", notice)
+    deny_plan = each(true, false)
+    expect save_after(" --plan plan", :first_save, () => {
+      if deny_plan {
+        main_host().edit_disk(disk => disk.denied = ["plan"])
+      } else {
+        remove_file("plan")
+      }
+    }) is none
+  })
+}
+
 test "everything is withdrawn if the file can no longer be read" with scenarios {
   with_scan("111.", () => {
     process = start_command("watch scan --region 2")

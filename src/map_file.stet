@@ -4,16 +4,18 @@ import file_details
 import io
 import system
 import ./layout { magic }
+import ./plans { PlanFile }
 import ./scan_file { ScanFile }
 
 pub data SaveRefused { path: Path, reason: Refusal }
 
-pub type Refusal = this_scan | other_scan | unreadable(system.FsError)
+pub type Refusal = this_scan | other_scan | plan | unreadable(system.FsError)
 
 pub fn SaveRefused.message(self) -> Text {
   reason: Text = match @reason {
     :this_scan => "the map can't be saved over the scan"
     :other_scan => "the map can't be saved over a scan"
+    :plan => "the map can't be saved over the plan"
     :unreadable(cause) => "it can't be read to tell whether it's a scan: {cause}"
   }
 
@@ -21,12 +23,14 @@ pub fn SaveRefused.message(self) -> Text {
 }
 
 // Replaces the file in one step. If this fails, the failure names the file, which is as it was.
-pub fn save(path: Path, picture: Str, scan: ScanFile) {
+pub fn save(path: Path, picture: Str, scan: ScanFile, plan: PlanFile?) {
   claim before file_changes.save_by_writer(target, _, _) {
-    ScanFile.is_at(_, target) returned false and leads_to_scan(target) returned false
+    ScanFile.is_at(_, target) returned false
+      and leads_to_scan(target) returned false
+      and (plan is none or PlanFile.is_at(_, target) returned false)
   }
 
-  refusal = find_refusal(path, scan) catch e { fail io.error(path, e.reason) }
+  refusal = find_refusal(path, scan, plan) catch e { fail io.error(path, e.reason) }
   if refusal is some(reason) { fail SaveRefused { path, reason } }
 
   // io.save won't do. It writes straight to a device, and it syncs the folder after its rename, so
@@ -39,8 +43,9 @@ pub fn save(path: Path, picture: Str, scan: ScanFile) {
 }
 
 // Says why the file has to be left as it is, if it does.
-fn find_refusal(path: Path, scan: ScanFile) -> Refusal? {
+fn find_refusal(path: Path, scan: ScanFile, plan: PlanFile?) -> Refusal? {
   if scan.is_at(path) { return :this_scan }
+  if plan is some(file) and file.is_at(path) { return :plan }
 
   is_scan = leads_to_scan(path) catch e { return :unreadable(e.reason) }
   if is_scan { :other_scan } else { none }

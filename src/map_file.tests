@@ -10,19 +10,19 @@ test "if a new scan takes the name just after a look, neither scan is saved over
   io.rename("scan", "moved")
   io.save("scan", file_of("o"))
 
-  expect save("scan", "a map", scan) fails SaveRefused { reason: :this_scan, .. }
-  expect save("moved", "a map", scan) fails SaveRefused { reason: :this_scan, .. }
+  expect save("scan", "a map", scan, plan: none) fails SaveRefused { reason: :this_scan, .. }
+  expect save("moved", "a map", scan, plan: none) fails SaveRefused { reason: :this_scan, .. }
   expect io.read("moved") == file_of("1") and io.read("scan") == file_of("o")
 }
 
 test "whichever disk call fails, a save replaces the file or else names it and leaves it alone" {
   Fs.files["scan"] = file_of("1")
   scan = ScanFile.open("scan", uses_holes: false)
-  save("wall.txt", "old map", scan)
+  save("wall.txt", "old map", scan, plan: none)
 
   good_calls = each(0..=40)
   Fs.failing_calls = [good_calls]
-  save("wall.txt", "new map", scan) catch e {
+  save("wall.txt", "new map", scan, plan: none) catch e {
     message = match e {
       io.Error(error) => error.unquoted()
       SaveRefused(refused) => refused.message()
@@ -44,7 +44,7 @@ test "a power cut during or after a save leaves a whole map" {
   io.save("wall.txt", "old map")
 
   Disk.power_loss_after = each(0..10)
-  save("wall.txt", "a longer new map", scan) catch io.Error(_) {}
+  save("wall.txt", "a longer new map", scan, plan: none) catch io.Error(_) {}
   Disk.restart(each(0..10))
   expect io.read_text("wall.txt") is "old map" | "a longer new map"
 }

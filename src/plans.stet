@@ -45,6 +45,25 @@ pub fn Plan.read(path: Path) -> Plan {
   Plan.parse(path, text)
 }
 
+// Remembers which file a plan comes from, even if it's renamed. The file is kept open, since the
+// inode of one that's removed and closed may be given to another.
+pub type PlanFile { path: Path, file: io.File? }
+
+pub fn PlanFile.open(path: Path) -> PlanFile {
+  // A pipe isn't kept open, as its writer would notice.
+  if io.stat(path)?.kind != :file { return PlanFile { path, file: none } }
+  PlanFile { path, file: io.open(path) }
+}
+
+// Whether the path leads to this file, or to one that has taken its name, as an editor's save does.
+pub fn PlanFile.is_at(self, path: Path) -> Bool {
+  named = io.stat(path) else return false
+  if @file is some(file) and named.is_same_file(file.stat()) { return true }
+
+  // The plan has been read, so the run goes on even if its folder is out of reach by now.
+  io.is_same_file(path, @path) catch io.Error(_) { false }
+}
+
 spec fn is_sound(lines: [List<u8>]) -> Bool {
   lines.any(line => line.has('#')) and every line in lines {
     line.size == lines[0].size and every mark in line { mark == '#' or mark == '.' }

@@ -39,9 +39,9 @@ def add_tile():
     scan.tile(column, row)
 
 
-def expect_refused(target):
-    command = [PROGRAM, "map", "scan", "--save", target]
-    outcome = subprocess.run(command, capture_output=True, text=True, timeout=60)
+def expect_refused(target, *options, stdin=None):
+    command = [PROGRAM, "map", "scan", "--save", target, *options]
+    outcome = subprocess.run(command, stdin=stdin, capture_output=True, text=True, timeout=60)
     assert outcome.returncode == 1 and outcome.stdout == "" and target in outcome.stderr, outcome
 
 
@@ -107,4 +107,19 @@ os.symlink("other", "to-other")
 for target in ["other", "to-other"]:
     expect_refused(target)
 assert os.path.getsize("other") == other.size
+
+plan = ("#" * SIDE + "\n") * SIDE
+with open("plan", "w") as file:
+    file.write(plan)
+os.link("plan", "hard-plan")
+os.symlink("plan", "soft-plan")
+for target in ["plan", "hard-plan", "soft-plan", "here/plan"]:
+    for source in ["plan", "soft-plan", "/dev/stdin"]:
+        with open("plan") as file:
+            expect_refused(target, "--plan", source, stdin=file)
+        with open(target) as file:
+            assert file.read() == plan
+
+command = [PROGRAM, "map", "scan", "--plan", "/dev/stdin", "--save", "piped.txt"]
+assert subprocess.run(command, input=plan, capture_output=True, text=True).returncode == 0
 assert os.path.samefile("scan", "hard") and finished_in(run("map", "scan")[0]) == displayed()
