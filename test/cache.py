@@ -1,10 +1,13 @@
 #!/usr/bin/env python3
 """Looking at a scan of large tiles leaves most of it out of the page cache, whoever has read it."""
 import ctypes
+import itertools
 import mmap
 import os
+import random
+import time
 
-from scans import Scan, run
+from scans import Scan, Stitcher, run
 
 libc = ctypes.CDLL(None)
 
@@ -64,4 +67,38 @@ for finished, is_reserved, options in cases:
         assert run(*command, *options)[0] == cold_output
         cached = cached_bytes(scan)
         assert cached < scan.size / 10, (command, finished, options, f"{cached >> 20} MiB cached")
+    discard(scan)
+
+# Whatever the scan is like, and wherever others have read, looks add little to the cache, however
+# many there are, and find what they would with nothing cached.
+chance = random.Random(1)
+sizes = [(128, 1 << 17), (64, 500_000), (45, (1 << 20) - 40), (23, 1 << 22), (16, 1 << 23)]
+for (side, pixel_bytes), is_reserved, options in itertools.product(
+    sizes, [False, True], [[], ["--no-holes"]]
+):
+    # The microscope has scanned from the first tile and from another, and the stitcher follows it.
+    count = side * side
+    starts = [0, chance.randrange(count // 4, count // 2)]
+    length = chance.choice([8, 30, count // 2])
+    tiles = {start + step for start in starts for step in range(length)}
+    scan = make_scan(side, pixel_bytes, tiles, is_reserved)
+    if chance.random() < 0.5:
+        with open("plan", "w") as plan:
+            plan.write(("#" + "." * (side - 1) + "\n") * side)
+        options = [*options, "--plan", "plan"]
+
+    drop_from_cache(scan)
+    cold_map = run("map", "scan", *options)[0]
+    drop_from_cache(scan)
+    for start in starts:
+        stitch(scan, start, chance.randint(2, 8))
+    before = cached_bytes(scan)
+
+    assert run("map", "scan", *options)[0] == cold_map
+    with Stitcher("scan", "--poll", "1ms", *options) as stitcher:
+        assert stitcher.read(60)
+        time.sleep(0.3)
+    added = cached_bytes(scan) - before
+    case = (pixel_bytes, length, is_reserved, options)
+    assert added < scan.size / 10, (case, f"{added >> 20} MiB added")
     discard(scan)
