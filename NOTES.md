@@ -17,6 +17,7 @@ None.
 11. Once `map --save FILE` has saved a map, a display that opens and reads FILE always gets one whole map, even if `map` is killed.
 12. When `map --save FILE` prints a map, FILE already holds it.
 13. Saving a map never changes a file that's already a scan, which is any whose first eight bytes are `TILESCN1`, or this run's plan. A FILE that can't be read to tell is refused too.
+14. A look's results don't depend on what's cached, or on who else has read the scan.
 
 ## Other rules
 - Regions are squares counted from the top left tile, and those at the right and bottom edges may be smaller. The edge of the scan needs no border.

@@ -100,6 +100,8 @@ This creates or replaces tmp/wall.txt, which then holds just what plain `map` pr
 ## How it looks
 A change event (inotify) says when to look, and the holes (`SEEK_DATA`) say which stamps needn't be read. The stamps alone decide a tile's state. An event doesn't say what changed, and a rescan fills no hole, so each look reads the stamps of every tile that has been written. It then checks the finished and skipped tiles again, so that each release and `done` was true at some one moment, unless stamps were wiped during that look.
 
+If tiles take 64 KiB or more, a look first asks for just the pages that its stamps are on (`posix_fadvise`). Otherwise the kernel's read-ahead, once a stitcher has started it, could follow the look through the whole file and fill the page cache. Smaller tiles are left to read-ahead, which is faster for them, so a look may cache all of those.
+
 With the stamps in the page cache, a look at a million tiles took 0.03 s when all were holes, and 2 s when all were finished. With `--no-holes` the empty scan took 3 to 5 s.
 
 ## The scan file
@@ -157,15 +159,16 @@ A *look* is one reading of the scan, which finds the state of every tile. A regi
 
 No proof rules out a panic, or running out of memory.
 
-The compiler checks that the watcher's Stet code only reads files, except where `map` saves its map. src/holes.c, which asks where the holes are, isn't covered by that or by any proof. It runs inside the program, so the proofs rely on it leaving the program's memory alone.
+The compiler checks that the watcher's Stet code only reads files, except where `map` saves its map. src/holes.c, which asks where the holes are and for pages to be cached, isn't covered by that or by any proof. It runs inside the program, so the proofs rely on it leaving the program's memory alone.
 
 ## What's checked as it runs
 - The header's checksum and the file's length, and after each look, that the path still leads to the same file with the same header.
-- That src/holes.c has opened the same file as the watcher. If it hasn't, every stamp is read.
+- That src/holes.c has opened the same file as the watcher. If it hasn't, every stamp is read, and nothing holds back read-ahead.
 - Before each save, that the map's file isn't a scan or this run's plan.
 
 ## What's only tested
 - That a look at a sound file succeeds, and that src/holes.c reports only real holes. test/holes.py compares real files that are sparse, reserved or fully written, and also makes `lseek` fail. test/probe.py makes its `open` fail, or lead to another file.
+- That a look at large tiles caches less than a tenth of the file, and finds the same whatever is cached. test/cache.py tries tiles from 128 KiB to 8 MiB, in sparse and reserved files that a stitcher has read from. How much is cached is up to the kernel.
 - That watching leaves a real scan as it was. test/read_only.py compares its bytes, allocation and modification time, and checks that a running watcher has it open only for reading.
 - Looking at a file while it's being written: the tiles that one look finds finished were all finished at the same moment. A test tries any three writes or wipes of two tiles' stamps during a look, and test/cameras.py checks each release and withdrawal, as it arrives, against what four cameras have written so far.
 - That each release and `done` was true at some one moment, skipped tiles included. A test tries any four writes to a planned and an unplanned tile during a look, and test/cameras.py checks a planned scan while tiles are added to it.

@@ -9,6 +9,6 @@ limits src/microscope.stet
   may read $--plan
   may edit $1
 
-// This only calls lseek on a read-only descriptor. A sandbox would keep the whole program from
-// starting on a kernel that has none, or for a scan in /dev/shm.
+// This only calls lseek and posix_fadvise on a read-only descriptor. A sandbox would keep the whole
+// program from starting on a kernel that has none, or for a scan in /dev/shm.
 foreign src/holes trusted

@@ -43,3 +43,8 @@ static StetOutcome holes_Probe_next_data(Probe *self, int64_t from, StetOutcome 
   if (end < 0) return stet_fail("%s", strerror(errno));
   return ok((ExtentOrNone){.is_some = true, .value = {.start = start, .end = end}});
 }
+
+static void holes_Probe_prefetch(Probe *self, int64_t at, int64_t size) {
+  // This is only advice, so a failure changes no result.
+  (void)posix_fadvise(self->descriptor, at, size, POSIX_FADV_WILLNEED);
+}

@@ -1,4 +1,5 @@
-// Asks the file system where a file's data is. holes.c answers the port, since std has no lseek.
+// Asks the file system where a file's data is, and says which parts will be read. holes.c answers
+// the port, since std has no lseek or posix_fadvise.
 import glue
 import grants
 import io
@@ -16,6 +17,9 @@ pub port Holes {
 
   // Returns the first run of data at or after `from`, or none if the rest of the file is a hole.
   Probe.next_data(self, from: Int) readonly -> Extent? fails glue.LibraryError
+
+  // Asks for just the pages that have these bytes to be cached, and doesn't wait for them.
+  Probe.prefetch(self, at: Int, size: Size) readonly
 }
 
 // Whether the file has only zeros from `start` up to `end`, or up to its own end if that's sooner.
@@ -40,7 +44,7 @@ pub spec fn answers_fit(contents: [u8]) -> Bool {
   every get_answer(from, _) returned answer { is_truthful(from, answer, contents) }
 }
 
-// Returns none if the file can't be probed. That only costs time, as every stamp is then read.
+// Returns none if the file can't be probed. That costs time and cache, but changes no result.
 pub fn open_probe(path: Path, file: io.Stat) -> Probe? {
   Probe.open(grants.readable(path), file.device, file.inode) catch _ { none }
 }

@@ -64,7 +64,7 @@ pub fn Layout.header(self) -> List<u8> {
 }
 
 // A slot holds one tile: its opening stamp, its pixels and its closing stamp.
-fn Layout.slot_size(self) -> Int { Int(@pixel_bytes) + 2 * stamp_size }
+pub fn Layout.slot_size(self) -> Int { Int(@pixel_bytes) + 2 * stamp_size }
 
 // A header can describe a file that's too long for an Int.
 pub fn Layout.file_size(self) -> i128 { i128(@columns * @rows) * @slot_size() + header_size }

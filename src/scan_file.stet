@@ -5,12 +5,14 @@ import ./grid { Grid }
 import ./holes { Cursor, Extent, Probe }
 import ./layout { HeaderProblem, Layout, Position, header_size, stamp_size }
 import ./plans { Plan }
+import ./prefetch
 import ./stamps { End, Owner, Pass, Tile }
 
 pub type ScanFile {
   pub readonly path: Path,
   file: io.File,
   probe: Probe?,
+  uses_holes: Bool,
   pub readonly layout: Layout,
   plan: Plan? = none,
 }
@@ -96,8 +98,9 @@ spec fn follows(grid: Grid, plan: Plan?) -> Bool {
 pub fn ScanFile.open(path: Path, uses_holes: Bool) -> ScanFile {
   file = file_details.open_regular_file(path)
   layout = read_layout(file)
-  probe = if uses_holes { holes.open_probe(path, file.stat()) } else { none }
-  ScanFile { path, file, probe, layout }
+  needs_probe = uses_holes or prefetch.is_needed(layout)
+  probe = if needs_probe { holes.open_probe(path, file.stat()) } else { none }
+  ScanFile { path, file, probe, uses_holes, layout }
 }
 
 // From now on, looks find the unplanned tiles that have no stamp skipped.
@@ -144,7 +147,16 @@ pub fn ScanFile.look(self) -> Grid {
   // Whatever is written meanwhile, a planned tile is never found skipped.
   claim if succeeds { follows(result, @plan) }
 
-  @look_with(from => holes.next_data(@probe, from))
+  prefetch.all_stamps(@probe, @layout, from => @next_data(from))
+  @look_with(from => {
+    found = @next_data(from)
+    if found is some(run) { prefetch.stamps_after(run, @probe, @layout) }
+    found
+  })
+}
+
+fn ScanFile.next_data(self, from: Int) -> Extent? {
+  if @uses_holes { holes.next_data(@probe, from) } else { holes.next_data(none, from) }
 }
 
 // Only one grid describes a file, so looks that get truthful answers about holes, or none, agree.

@@ -102,3 +102,12 @@ for (side, pixel_bytes), is_reserved, options in itertools.product(
     case = (pixel_bytes, length, is_reserved, options)
     assert added < scan.size / 10, (case, f"{added >> 20} MiB added")
     discard(scan)
+
+# Reserved space counts as data once it's cached, but looks don't read ever further into it.
+scan = make_scan(60, 1 << 20, range(8), is_reserved=True)
+drop_from_cache(scan)
+if os.lseek(scan.file, 0, os.SEEK_HOLE) < scan.size:  # This file system reports holes.
+    stitch(scan, 0, 8)
+    reads = [run("map", "scan")[1] for _ in range(30)]
+    assert reads[-1] - reads[9] < 10 and reads[-1] < 3600, reads
+discard(scan)
