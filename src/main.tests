@@ -489,6 +489,17 @@ test "a followed map is saved once there's a scan, then only when it changes" wi
   })
 }
 
+test "a finished scan's map is saved again if its file is emptied or removed" with scenarios {
+  with_scan("11", () => {
+    process = start_command("map scan --follow --save wall.txt --poll 1m")
+    var seen: Size = 0
+    picture = news(process, edit seen)
+    if each(true, false) { write_file("wall.txt", "") } else { remove_file("wall.txt") }
+    expect news(process, edit seen, 1m) == "" and read_file("wall.txt") == picture
+    expect process.exit_code() is none and process.stderr() == ""
+  })
+}
+
 test "a terminal's screen codes aren't saved" with scenarios {
   with_scan("1o..", () => {
     process = start_command("map scan --follow --save wall.txt", has_terminal: true)
