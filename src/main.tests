@@ -500,6 +500,90 @@ test "a finished scan's map is saved again if its file is emptied or removed" wi
   })
 }
 
+type Happening = emptied | removed | overwritten(List<u8>) | rescan_step | nothing
+type Happenings = List<Happening> where it.size <= 8
+
+test "after each poll the file has the latest map, or what someone has put there since" (
+  happenings: Happenings,
+  is_linked: Bool,
+) with scenarios {
+  with_scan("1111", () => {
+    if is_linked { make_link("wall.txt", "link") }
+    process =
+      start_command("map scan --follow --save {if is_linked { "link" } else { "wall.txt" }}")
+    var seen: Size = 0
+    var latest = news(process, edit seen), steps = 0
+    var expected = copy latest.bytes
+    for happening in happenings {
+      match happening {
+        :emptied => write_file("wall.txt", "")
+        :removed => remove_file("wall.txt")
+        :overwritten(contents) => write_file("wall.txt", contents)
+        :rescan_step => {
+          pass = 2 + steps / 2
+          write([
+            if steps % 2 == 0 { strip.opening(0, 0, pass) } else { strip.closing(0, 0, pass) },
+          ])
+          steps += 1
+        }
+        :nothing => {}
+      }
+
+      printed = news(process, edit seen)
+      if happening is :rescan_step { latest = run_command("map scan").stdout }
+      expect printed == if happening is :rescan_step { "\n{latest}" } else { "" }
+
+      if happening is :overwritten(contents) and not contents.is_empty() {
+        // A scan would end the run at its next save, as other tests show.
+        if contents.starts_with("TILESCN1") { return }
+        expected = copy contents
+      } else if happening is not :nothing {
+        expected = copy latest.bytes
+      }
+
+      expect read_file_bytes("wall.txt") == expected and process.exit_code() is none
+    }
+  })
+}
+
+test "two runs that follow into one file put a map back, and then both leave it" with scenarios {
+  with_scan("1o..", () => {
+    write_file("other", file_of("11.."))
+    runs = ["scan", "other"].map(name => start_command("map {name} --follow --save wall.txt"))
+    wait(3s)
+    remove_file("wall.txt")
+    wait(4s)
+    expect read_file("wall.txt") == first_map or read_file("wall.txt") == second_map
+
+    saved = main_host().run_function(() => io.stat("wall.txt") catch _ { none })
+    wait(1m)
+    expect saved is not none
+    expect main_host().run_function(() => io.stat("wall.txt") catch _ { none }) == saved
+    expect runs.map(run => run.stdout()) == [first_map, second_map]
+    expect runs.all(run => run.exit_code() is none)
+  })
+}
+
+test "putting the map back is refused, or fails, as any save is" with scenarios {
+  with_planned_scan("1o..", "####", () => {
+    process = start_command("map scan --plan plan --follow --save wall.txt")
+    var seen: Size = 0
+    _ = news(process, edit seen)
+
+    remove_file("wall.txt")
+    reason = each("the disk is full", "the map can't be saved over the plan")
+    if reason == "the disk is full" {
+      main_host().edit_disk(disk => disk.free_bytes = 10)
+    } else {
+      write_file("plan", "")
+      make_link("plan", "wall.txt")
+    }
+
+    expect news(process, edit seen) == "" and process.exit_code() == 1
+    expect process.stderr() == "tiles: wall.txt: {reason}\n"
+  })
+}
+
 test "a terminal's screen codes aren't saved" with scenarios {
   with_scan("1o..", () => {
     process = start_command("map scan --follow --save wall.txt", has_terminal: true)
