@@ -14,7 +14,7 @@ None.
 8. A plan never hides a tile. One that's planned or has a stamp holds back `done`, and every region that uses it, until it's finished.
 9. When `done` is printed, every finished tile is in a region that the stitcher holds.
 10. Even while the microscope writes, each release and `done` was true at some one moment, unless stamps were wiped during that look. The tiles that one look finds finished were all finished at once, wipes or not.
-11. Once `map --save FILE` has saved a map, a display that opens and reads FILE always gets one whole map, even if `map` is killed.
+11. Once `map --save FILE` has saved a map, a display that opens and reads FILE always gets one whole map, even if `map` is killed, unless someone else has changed FILE.
 12. When `map --save FILE` prints a map, FILE already holds it.
 13. Saving a map never changes a file that's already a scan, which is any whose first eight bytes are `TILESCN1`, or this run's plan. A FILE that can't be read to tell is refused too.
 14. A look's results don't depend on what's cached, or on who else has read the scan.
@@ -33,5 +33,5 @@ None.
 - If the FILE of `--save` is a symbolic link, the file that it leads to is replaced, and the link stays. A folder, a pipe or a device is refused, even /dev/null.
 - To `--save`, this run's plan is both the file that was read, even if it has been renamed, and any file that has taken its name since. `map --save` keeps the plan open for that.
 - If a map is saved but can't be printed, FILE keeps it.
-- If someone else changes or removes FILE, `map --follow` doesn't save it again until the map changes.
+- While the map stays the same, `map --follow` leaves a FILE that it can't reach, or that has become a folder, a pipe or a device. None of those counts as missing or empty.
 - The stand-in microscope never overwrites a file. Its plan has to fit `--columns` and `--rows`, and doesn't set them.

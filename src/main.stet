@@ -185,9 +185,12 @@ fn show_map(path: Path, options: MapOptions) {
   var shown = ""
   watcher.each_look(scan, settings, grid => {
     picture = progress.draw(grid, has_plan: options.plan is not none)
-    if picture == shown { return }
+    is_new = picture != shown
+    if options.save is some(file) and (is_new or map_file.is_blank(file.path())) {
+      map_file.save(file.path(), picture, scan, plan)
+    }
 
-    if options.save is some(file) { map_file.save(file.path(), picture, scan, plan) }
+    if not is_new { return }
 
     separator = if redraws { clear_screen } else if shown.is_empty() { "" } else { "\n" }
     print("{separator}{picture}")

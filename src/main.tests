@@ -564,6 +564,16 @@ test "two runs that follow into one file put a map back, and then both leave it"
   })
 }
 
+test "a file that's out of reach is left alone while the map stays the same" with scenarios {
+  with_scan("1o..", () => {
+    process = start_command("map scan --follow --save wall.txt")
+    wait(3s)
+    main_host().edit_disk(disk => disk.denied = ["wall.txt"])
+    wait(1m)
+    expect process.exit_code() is none and process.stderr() == ""
+  })
+}
+
 test "putting the map back is refused, or fails, as any save is" with scenarios {
   with_planned_scan("1o..", "####", () => {
     process = start_command("map scan --plan plan --follow --save wall.txt")

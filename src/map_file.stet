@@ -42,6 +42,13 @@ pub fn save(path: Path, picture: Str, scan: ScanFile, plan: PlanFile?) {
   })
 }
 
+// Whether the file is known to be missing or empty. One that can't be reached may hold anything.
+pub fn is_blank(path: Path) -> Bool {
+  found = io.stat(path) catch io.Error(_) { return false }
+  status = found else return true
+  status.kind is :file and status.size == 0
+}
+
 // Says why the file has to be left as it is, if it does.
 fn find_refusal(path: Path, scan: ScanFile, plan: PlanFile?) -> Refusal? {
   if scan.is_at(path) { return :this_scan }
