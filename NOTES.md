@@ -18,6 +18,7 @@ None.
 12. When `map --save FILE` prints a map, FILE already holds it.
 13. Saving a map never changes a file that's already a scan, which is any whose first eight bytes are `TILESCN1`, or this run's plan. A FILE that can't be read to tell is refused too.
 14. A look's results don't depend on what's cached, or on who else has read the scan.
+15. Clearing up after killed saves never disturbs a save that's under way, or removes another file's leftovers.
 
 ## Other rules
 - Regions are squares counted from the top left tile, and those at the right and bottom edges may be smaller. The edge of the scan needs no border.
@@ -32,6 +33,7 @@ None.
 - A plan is taken byte for byte, so a byte-order mark, a CR with no LF after it and a blank line at the end are all refused.
 - If the FILE of `--save` is a symbolic link, the file that it leads to is replaced, and the link stays. A folder, a pipe or a device is refused, even /dev/null.
 - To `--save`, this run's plan is both the file that was read, even if it has been renamed, and any file that has taken its name since. `map --save` keeps the plan open for that.
+- A leftover is known by its exact name, which has FILE's name and a hash of it. A plain file with such a name is removed whoever made it, unless it's a scan or this run's plan.
 - If a map is saved but can't be printed, FILE keeps it.
 - While the map stays the same, `map --follow` leaves a FILE that it can't reach, or that has become a folder, a pipe or a device. None of those counts as missing or empty.
 - The stand-in microscope never overwrites a file. Its plan has to fit `--columns` and `--rows`, and doesn't set them.

@@ -84,7 +84,8 @@ For a display that rereads a text file, run:
 This creates or replaces tmp/wall.txt, which then holds just what plain `map` prints, with no screen codes. Standard output is the same as without `--save`, and each map is saved before it's printed. With `--follow`, that's after the first look, and then whenever the map changes.
 
 - A display that opens the file and reads it gets one whole map, even if `map` is killed. It has to open the file again each time, since each map is a new file that takes the old one's name and permissions.
-- `map` needs to be able to write in the file's folder. A kill may leave a hidden file there, which the next save removes. A power cut may undo the latest saves.
+- `map` needs to be able to write in the file's folder. A power cut may undo the latest saves.
+- A kill may leave a hidden file there, such as `.wall.txt.5428815f47e15873-2.saving~`. Each save first removes all that killed saves of the same file have left, and leaves those of saves that are under way. A leftover that it can't find or remove, as in a folder that it can't list, doesn't fail the save.
 - If the file is removed or emptied, `--follow` saves the map again at its next look, so within one `--poll`. That prints nothing, and may be refused or fail as any save may. A file that holds anything else is left until the map changes.
 - The file is left alone until there's a first map, and keeps the last one if the scan is lost.
 - If a map can't be saved, it isn't printed, the file stays as it was, and `map` exits with 1 and a message that names the file. No folder is created.
@@ -176,6 +177,7 @@ The compiler checks that the watcher's Stet code only reads files, except where 
 - Reading the plan's file and handing it to the looks, the line or sizes that a refusal gives, the order of `skipped=`, the numbers after `done`, and the stand-in microscope.
 - That change events and polling notice every change, and that a look fails when the scan is lost. test/live.py uses real events.
 - That a save replaces the file whole, or else fails and leaves it as it was, and that `--follow` saves just when the map changes or the file is missing or empty. Tests try a kill, a power cut and a failing disk at each step of a save, and two saves at once. test/display.py reads a real file while `map` replaces it and is killed.
+- That a save removes what killed saves of its file left, and nothing else. A test draws up to twelve saves at once, each killed or still under way, and test/leftovers.py pauses and kills real ones.
 - Reading the command line and the header, the exit codes, the letters that mark a stamp, the printed lines and the map. A test makes output fail at each byte of a short feed.
 
 No test uses a network file system.

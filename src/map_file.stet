@@ -4,6 +4,7 @@ import file_details
 import io
 import system
 import ./layout { magic }
+import ./leftovers
 import ./plans { PlanFile }
 import ./scan_file { ScanFile }
 
@@ -29,6 +30,9 @@ pub fn save(path: Path, picture: Str, scan: ScanFile, plan: PlanFile?) {
       and leads_to_scan(target) returned false
       and (plan is none or PlanFile.is_at(_, target) returned false)
   }
+
+  // This comes first, since the save may need the space.
+  _held = leftovers.clear(path, hidden => find_refusal(hidden, scan, plan) is not none)
 
   refusal = find_refusal(path, scan, plan) catch e { fail io.error(path, e.reason) }
   if refusal is some(reason) { fail SaveRefused { path, reason } }

@@ -55,7 +55,8 @@ type Begun { hidden_name: Text, draft: system.OpenFile }
 
 fn begin_save(folder: io.Folder, name: Str) -> Begun {
   before = folder.list_names()
-  :ok(draft) = Disk.draft(folder.handle, name, :writable, none) else panic("the disk is sound")
+  raw_name = system.raw_name_bytes(name)
+  :ok(draft) = Disk.draft(folder.handle, raw_name, :writable, none) else panic("the disk is sound")
   added = folder.list_names().filter(found => not before.has(found))
   Begun { hidden_name: added[0], draft }
 }
@@ -76,6 +77,7 @@ table Name      | text: Text {
   hidden        | ".wall"
   longest       | "w".repeat(255)
   cut_in_a_char | "w" + "é".repeat(120)
+  not_utf8      | system.decode_file_name([0x80; 240])
 }
 
 test "a save removes what killed saves of its file left, and nothing else" (
