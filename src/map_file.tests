@@ -150,3 +150,15 @@ test "a leftover that can't be found or removed doesn't fail the save" {
   expect io.read_text("display/wall.txt") == "a map"
   if is_listable { expect io.list_names("display") == [names[1], "wall.txt"] }
 }
+
+test "a save that's about to rename its hidden file, and shares its lock, isn't disturbed" {
+  Fs.files["scan"] = file_of("1")
+  scan = ScanFile.open("scan", uses_holes: false)
+  folder = io.Folder.open_or_create("display")
+  hidden_name = kill_saves(folder, "wall.txt", 2)[1]
+  finishing = folder.open(hidden_name)
+  expect Disk.lock(finishing.handle, 1 << 62, 1, :shared) is :done
+
+  save("display/wall.txt", "a map", scan, plan: none)
+  expect folder.list_names() == [hidden_name, "wall.txt"]
+}
