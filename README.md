@@ -86,7 +86,7 @@ This creates or replaces tmp/wall.txt, which then holds just what plain `map` pr
 - A display that opens the file and reads it gets one whole map, even if `map` is killed. It has to open the file again each time, since each map is a new file that takes the old one's name and permissions.
 - `map` needs to be able to write in the file's folder. A power cut may undo the latest saves.
 - A kill may leave a hidden file there, such as `.wall.txt.5428815f47e15873-2.saving~`. Each save first removes all that killed saves of the same file have left, and leaves those of saves that are under way. A leftover that it can't find or remove, as in a folder that it can't list, doesn't fail the save.
-- If the file is removed or emptied, `--follow` saves the map again at its next look, so within one `--poll`. That prints nothing, and may be refused or fail as any save may. A file that holds anything else is left until the map changes.
+- If the file is removed or emptied, `--follow` saves the map again at its next look, so within one `--poll`. That prints nothing, and may be refused or fail as any save may. Anything else is left until the map changes, even a file that can't be reached, a folder, a pipe or a device.
 - The file is left alone until there's a first map, and keeps the last one if the scan is lost.
 - If a map can't be saved, it isn't printed, the file stays as it was, and `map` exits with 1 and a message that names the file. No folder is created.
 - Before every save, the file is refused in that way if it's a scan, through any link. That's the one being read, or any file whose first eight bytes are `TILESCN1`. So is a file that can't be read to tell, and this run's plan, under any name or through any link. Any other file is replaced, even a copy of the plan.
