@@ -7,6 +7,7 @@ import server/scenarios {
 import system { Disks, FakeDisk }
 import tasks
 import unix { FakeWatch }
+import ./machine { Run, make_link, names_in, on_machine, write }
 import ./samples { Sample, Write, file_of }
 
 // Runs a test's commands on a machine whose file "scan" has these tiles.
@@ -114,25 +115,6 @@ test "an unplanned tile that has a stamp counts like any other" with scenarios {
   })
 }
 
-// Changes the scan file in place, as a microscope does.
-fn write(writes: [Write]) {
-  main_host().run_function(() => {
-    {
-      file = io.open_to_write("scan")
-      for change in writes { file.write_at(change.at, change.bytes) }
-    } catch e {
-      panic("the write failed: {e}")
-    }
-  })
-}
-
-// Gives the watcher time to look, and returns the lines that it has printed since the last call.
-fn news(process: HostProcess, edit seen: Size, time: Duration = 3s) -> Text {
-  wait(time)
-  printed = process.stdout()
-  copy printed[replace(edit seen, printed.size)..]
-}
-
 const strip = Sample { columns: 4, rows: 1 }
 const strip_line = "scan id=77 columns=4 rows=1\n"
 const left = "columns=0-1 rows=0-0"
@@ -140,23 +122,22 @@ const right = "columns=2-3 rows=0-0"
 
 test "regions are released as tiles arrive, and withdrawn by a rescan" with scenarios {
   with_scan("1..1", () => {
-    process = start_command("watch scan --region 2")
-    var seen: Size = 0
-    expect news(process, edit seen) == strip_line
+    var run = Run.start("watch scan --region 2")
+    expect run.news() == strip_line
 
     write(strip.writes(2, 0, 'b') + strip.writes(1, 0, 'o'))
-    expect news(process, edit seen) == ""
+    expect run.news() == ""
     write([strip.closing(1, 0, 1)])
-    expect news(process, edit seen) == "release {left} version=3\nrelease {right} version=3\n"
+    expect run.news() == "release {left} version=3\nrelease {right} version=3\n"
 
     write([strip.opening(0, 0, 2)])
-    expect news(process, edit seen) == "withdraw {left}\n"
+    expect run.news() == "withdraw {left}\n"
     write([strip.closing(0, 0, 2)])
-    expect news(process, edit seen) == "release {left} version=4\n"
+    expect run.news() == "release {left} version=4\n"
 
     write(strip.writes(3, 0, '2'))
-    expect news(process, edit seen) == "withdraw {right}\nrelease {right} version=4\n"
-    expect news(process, edit seen, 1m) == "" and process.stderr() == ""
+    expect run.news() == "withdraw {right}\nrelease {right} version=4\n"
+    expect run.news(1m) == "" and run.stderr() == ""
 
     expect run_command("watch scan --region 2 --once").stdout
       == "{strip_line}release {left} version=4\nrelease {right} version=4\n"
@@ -165,18 +146,17 @@ test "regions are released as tiles arrive, and withdrawn by a rescan" with scen
 
 test "a planned scan is done, resumes with each change, and is lost" with scenarios {
   with_planned_scan("11..", "##..", () => {
-    process = start_command("watch scan --region 2 --plan plan")
-    var seen: Size = 0
-    expect news(process, edit seen)
+    var run = Run.start("watch scan --region 2 --plan plan")
+    expect run.news()
       == "{strip_line}release {left} version=2 skipped=2:0\ndone finished=2 skipped=2\n"
 
     write([strip.pixels(3, 0)])
-    expect news(process, edit seen) == ""
+    expect run.news() == ""
     write([strip.opening(2, 0, 1)])
-    expect news(process, edit seen) == "resumed\nwithdraw {left}\n"
+    expect run.news() == "resumed\nwithdraw {left}\n"
 
     write([strip.closing(2, 0, 1)])
-    expect news(process, edit seen) == """
+    expect run.news() == """
       release {left} version=3
       release {right} version=2 skipped=3:0
       done finished=3 skipped=1
@@ -184,24 +164,23 @@ test "a planned scan is done, resumes with each change, and is lost" with scenar
       """
 
     write(strip.writes(0, 0, '2'))
-    expect news(process, edit seen)
+    expect run.news()
       == "resumed\nwithdraw {left}\nrelease {left} version=4\ndone finished=3 skipped=1\n"
 
     remove_file("scan")
-    expect news(process, edit seen) == "resumed\nwithdraw {left}\nwithdraw {right}\n"
-    expect process.exit_code() == 1
+    expect run.news() == "resumed\nwithdraw {left}\nwithdraw {right}\n"
+    expect run.exit_code() == 1
   })
 }
 
 test "a wiped tile is skipped again if it's unplanned, and otherwise holds back done"
     with scenarios {
   with_planned_scan("111.", "##..", () => {
-    process = start_command("watch scan --region 2 --plan plan")
-    var seen: Size = 0
-    expect news(process, edit seen).ends_with("done finished=3 skipped=1\n")
+    var run = Run.start("watch scan --region 2 --plan plan")
+    expect run.news().ends_with("done finished=3 skipped=1\n")
 
     write([Write { at: 0, bytes: file_of("11p.") }])
-    expect news(process, edit seen) == """
+    expect run.news() == """
       resumed
       withdraw {left}
       withdraw {right}
@@ -211,9 +190,9 @@ test "a wiped tile is skipped again if it's unplanned, and otherwise holds back 
       """
 
     write([Write { at: 0, bytes: file_of("p1p.") }])
-    expect news(process, edit seen) == "resumed\nwithdraw {left}\n"
+    expect run.news() == "resumed\nwithdraw {left}\n"
     remove_file("scan")
-    expect news(process, edit seen) == "" and process.exit_code() == 1
+    expect run.news() == "" and run.exit_code() == 1
   })
 }
 
@@ -241,22 +220,20 @@ test "--until-done exits at once if the scan is already done" with scenarios {
 
 test "--until-done without a plan waits for every tile, and withdraws nothing" with scenarios {
   with_scan("b.", () => {
-    process = start_command("watch scan --region 2 --until-done")
-    var seen: Size = 0
-    expect news(process, edit seen) == "scan id=77 columns=2 rows=1\n"
+    var run = Run.start("watch scan --region 2 --until-done")
+    expect run.news() == "scan id=77 columns=2 rows=1\n"
     write(Sample { columns: 2, rows: 1 }.writes(1, 0, '2'))
-    expect news(process, edit seen) == "release {left} version=3\ndone finished=2 skipped=0\n"
-    expect process.exit_code() == 0 and process.stderr() == ""
+    expect run.news() == "release {left} version=3\ndone finished=2 skipped=0\n"
+    expect run.exit_code() == 0 and run.stderr() == ""
   })
 }
 
 test "--until-done fails if the scan is lost first" with scenarios {
   with_scan("111.", () => {
-    process = start_command("watch scan --region 2 --until-done")
-    var seen: Size = 0
-    expect news(process, edit seen) == "{strip_line}release {left} version=3\n"
+    var run = Run.start("watch scan --region 2 --until-done")
+    expect run.news() == "{strip_line}release {left} version=3\n"
     remove_file("scan")
-    expect news(process, edit seen) == "withdraw {left}\n" and process.exit_code() == 1
+    expect run.news() == "withdraw {left}\n" and run.exit_code() == 1
   })
 }
 
@@ -272,42 +249,36 @@ type Loss = removed | replaced | cut_short | new_scan | header_erased
 
 test "everything is withdrawn if the scan is lost" with scenarios {
   with_scan("111.", () => {
-    process = start_command("watch scan --region 2")
-    var seen: Size = 0
-    expect news(process, edit seen) == "{strip_line}release {left} version=3\n"
+    var run = Run.start("watch scan --region 2")
+    expect run.news() == "{strip_line}release {left} version=3\n"
 
     match each(Loss.all) {
       :removed => remove_file("scan")
-      :replaced => main_host().run_function(() => {
-        io.save("scan", file_of("111.")) catch e { panic("the save failed: {e}") }
-      })
-      :cut_short => main_host().run_function(() => {
-        io.open_to_write("scan").resize(300) catch e { panic("the resize failed: {e}") }
-      })
+      :replaced => on_machine(() => io.save("scan", file_of("111.")))
+      :cut_short => on_machine(() => io.open_to_write("scan").resize(300))
       :new_scan => write([Write { at: 0, bytes: Sample { ..strip, id: 78 }.blank_file() }])
       :header_erased => write([Write { at: 0, bytes: List.filled(28, 0) }])
     }
 
-    expect news(process, edit seen) == "withdraw {left}\n" and process.exit_code() == 1
-    expect process.stderr() == "tiles: scan: the scan was removed, replaced or cut short\n"
+    expect run.news() == "withdraw {left}\n" and run.exit_code() == 1
+    expect run.stderr() == "tiles: scan: the scan was removed, replaced or cut short\n"
   })
 }
 
 test "a watcher that starts first waits for the microscope to set the file up" with scenarios {
   with_scan(".", () => {
     remove_file("scan")
-    process = start_command("watch scan --region 2")
-    var seen: Size = 0
+    var run = Run.start("watch scan --region 2")
     whole = file_of("111.")
     for size in [0, 10, 28] {
-      expect news(process, edit seen) == ""
+      expect run.news() == ""
       write([Write { at: 0, bytes: whole[..size] }])
     }
 
-    expect news(process, edit seen) == ""
+    expect run.news() == ""
     write([Write { at: 0, bytes: whole }])
-    expect news(process, edit seen) == "{strip_line}release {left} version=3\n"
-    expect process.stderr() == """
+    expect run.news() == "{strip_line}release {left} version=3\n"
+    expect run.stderr() == """
       tiles: waiting for scan: it doesn't exist yet
       tiles: waiting for scan: it has no header yet
       tiles: waiting for scan: its header is incomplete or damaged
@@ -323,60 +294,54 @@ test "a watcher that starts first waits for the microscope to set the file up" w
 test "the plan is read once, before the wait for the scan" with scenarios {
   with_planned_scan(".", "#..#", () => {
     remove_file("scan")
-    process = start_command("watch scan --region 2 --plan plan")
-    var seen: Size = 0
-    expect news(process, edit seen) == ""
+    var run = Run.start("watch scan --region 2 --plan plan")
+    expect run.news() == ""
     write_file("plan", "####")
     write_file("scan", file_of("1..."))
-    expect news(process, edit seen) == "{strip_line}release {left} version=1 skipped=1:0,2:0\n"
+    expect run.news() == "{strip_line}release {left} version=1 skipped=1:0,2:0\n"
   })
 }
 
 test "a change event brings a look long before the next poll" with scenarios {
   with_scan("11..", () => {
-    process = start_command("watch scan --region 2 --poll 1h")
-    var seen: Size = 0
-    expect news(process, edit seen) == strip_line
+    var run = Run.start("watch scan --region 2 --poll 1h")
+    expect run.news() == strip_line
     write(strip.writes(2, 0, '1'))
-    expect news(process, edit seen, 100ms) == "release {left} version=3\n"
+    expect run.news(100ms) == "release {left} version=3\n"
   })
 }
 
 test "a write that sends no event is found by the next poll" with scenarios {
   with_scan("11..", () => {
-    process = start_command("watch scan --region 2 --poll 1m")
-    var seen: Size = 0
-    expect news(process, edit seen) == strip_line
+    var run = Run.start("watch scan --region 2 --poll 1m")
+    expect run.news() == strip_line
     main_host().edit_disk(disk => disk.files["scan"] = file_of("111."))
-    expect news(process, edit seen, 50s) == ""
-    expect news(process, edit seen, 10s) == "release {left} version=3\n"
+    expect run.news(50s) == ""
+    expect run.news(10s) == "release {left} version=3\n"
   })
 }
 
 test "the watcher polls if the system has run out of watches" with scenarios {
   with_scan("11..", () => {
     main_host().edit_disk(disk => disk.max_watches = 0)
-    process = start_command("watch scan --region 2")
-    var seen: Size = 0
-    expect news(process, edit seen) == strip_line
+    var run = Run.start("watch scan --region 2")
+    expect run.news() == strip_line
     write(strip.writes(2, 0, '1'))
-    expect news(process, edit seen) == "release {left} version=3\n"
-    expect process.stderr()
+    expect run.news() == "release {left} version=3\n"
+    expect run.stderr()
       == "tiles: change events aren't available, so the file is only read every 2s\n"
   })
 }
 
 test "a map that's followed is drawn again only when it changes" with scenarios {
   with_scan("1o..", () => {
-    process = start_command("map scan --follow")
+    var run = Run.start("map scan --follow")
     on_terminal = start_command("map scan --follow", has_terminal: true)
-    var seen: Size = 0
-    expect news(process, edit seen).starts_with("#o..\n\n")
+    expect run.news().starts_with("#o..\n\n")
     write([strip.pixels(1, 0)])
-    expect news(process, edit seen) == ""
+    expect run.news() == ""
     write([strip.closing(1, 0, 1)])
-    expect news(process, edit seen)
-      == "\n##..\n\n. 2 empty   o 0 unfinished   # 2 complete   R 0 rescanned\n"
+    expect run.news() == "\n##..\n\n. 2 empty   o 0 unfinished   # 2 complete   R 0 rescanned\n"
     expect on_terminal.terminal_output().count(clear_screen) == 2
   })
 }
@@ -384,22 +349,6 @@ test "a map that's followed is drawn again only when it changes" with scenarios 
 const first_map = "#o..\n\n. 2 empty   o 1 unfinished   # 1 complete   R 0 rescanned\n"
 const second_map = "##..\n\n. 2 empty   o 0 unfinished   # 2 complete   R 0 rescanned\n"
 const notice = "No scan is running.\n"
-
-// A simulated machine starts with a folder named data.
-fn names_in(folder: Path) -> Text {
-  main_host().run_function(() => {
-    names = io.list_names(folder) catch e { panic("the listing failed: {e}") }
-    names.join(" ")
-  })
-}
-
-fn on_machine(change: fn() fails io.Error) {
-  main_host().run_function(() => {
-    change() catch e { panic("the change failed: {e}") }
-  })
-}
-
-fn make_link(target: Path, at: Path) { on_machine(() => file_details.make_symlink(target, at)) }
 
 test "--save creates a file that holds what's printed" with scenarios {
   with_scan("b2o b..", () => {
@@ -469,34 +418,32 @@ test "watch --save is a wrong command line" with scenarios {
 test "a followed map is saved once there's a scan, then only when it changes" with scenarios {
   with_scan(".", () => {
     remove_file("scan")
-    process = start_command("map scan --follow --save wall.txt")
-    var seen: Size = 0
-    expect news(process, edit seen) == "" and read_file("wall.txt") is none
+    var run = Run.start("map scan --follow --save wall.txt")
+    expect run.news() == "" and read_file("wall.txt") is none
 
     write_file("scan", file_of("1o.."))
-    expect news(process, edit seen) == first_map and read_file("wall.txt") == first_map
+    expect run.news() == first_map and read_file("wall.txt") == first_map
 
     write_file("wall.txt", notice)  // Another save would replace this.
     write([strip.pixels(2, 0)])
-    expect news(process, edit seen) == "" and read_file("wall.txt") == notice
+    expect run.news() == "" and read_file("wall.txt") == notice
 
     write([strip.closing(1, 0, 1)])
-    expect news(process, edit seen) == "\n{second_map}" and read_file("wall.txt") == second_map
+    expect run.news() == "\n{second_map}" and read_file("wall.txt") == second_map
 
     remove_file("scan")
-    expect news(process, edit seen) == "" and process.exit_code() == 1
+    expect run.news() == "" and run.exit_code() == 1
     expect read_file("wall.txt") == second_map
   })
 }
 
 test "a finished scan's map is saved again if its file is emptied or removed" with scenarios {
   with_scan("11", () => {
-    process = start_command("map scan --follow --save wall.txt --poll 1m")
-    var seen: Size = 0
-    picture = news(process, edit seen)
+    var run = Run.start("map scan --follow --save wall.txt --poll 1m")
+    picture = run.news()
     if each(true, false) { write_file("wall.txt", "") } else { remove_file("wall.txt") }
-    expect news(process, edit seen, 1m) == "" and read_file("wall.txt") == picture
-    expect process.exit_code() is none and process.stderr() == ""
+    expect run.news(1m) == "" and read_file("wall.txt") == picture
+    expect run.exit_code() is none and run.stderr() == ""
   })
 }
 
@@ -509,10 +456,8 @@ test "after each poll the file has the latest map, or what someone has put there
 ) with scenarios {
   with_scan("1111", () => {
     if is_linked { make_link("wall.txt", "link") }
-    process =
-      start_command("map scan --follow --save {if is_linked { "link" } else { "wall.txt" }}")
-    var seen: Size = 0
-    var latest = news(process, edit seen), steps = 0
+    var run = Run.start("map scan --follow --save {if is_linked { "link" } else { "wall.txt" }}")
+    var latest = run.news(), steps = 0
     var expected = copy latest.bytes
     for happening in happenings {
       match happening {
@@ -529,7 +474,7 @@ test "after each poll the file has the latest map, or what someone has put there
         :nothing => {}
       }
 
-      printed = news(process, edit seen)
+      printed = run.news()
       if happening is :rescan_step { latest = run_command("map scan").stdout }
       expect printed == if happening is :rescan_step { "\n{latest}" } else { "" }
 
@@ -541,7 +486,7 @@ test "after each poll the file has the latest map, or what someone has put there
         expected = copy latest.bytes
       }
 
-      expect read_file_bytes("wall.txt") == expected and process.exit_code() is none
+      expect read_file_bytes("wall.txt") == expected and run.exit_code() is none
     }
   })
 }
@@ -555,10 +500,10 @@ test "two runs that follow into one file put a map back, and then both leave it"
     wait(4s)
     expect read_file("wall.txt") == first_map or read_file("wall.txt") == second_map
 
-    saved = main_host().run_function(() => io.stat("wall.txt") catch _ { none })
+    saved = on_machine(() => io.stat("wall.txt"))
     wait(1m)
     expect saved is not none
-    expect main_host().run_function(() => io.stat("wall.txt") catch _ { none }) == saved
+    expect on_machine(() => io.stat("wall.txt")) == saved
     expect runs.map(run => run.stdout()) == [first_map, second_map]
     expect runs.all(run => run.exit_code() is none)
   })
@@ -576,9 +521,8 @@ test "a file that's out of reach is left alone while the map stays the same" wit
 
 test "putting the map back is refused, or fails, as any save is" with scenarios {
   with_planned_scan("1o..", "####", () => {
-    process = start_command("map scan --plan plan --follow --save wall.txt")
-    var seen: Size = 0
-    _ = news(process, edit seen)
+    var run = Run.start("map scan --plan plan --follow --save wall.txt")
+    _ = run.news()
 
     remove_file("wall.txt")
     reason = each("the disk is full", "the map can't be saved over the plan")
@@ -589,8 +533,8 @@ test "putting the map back is refused, or fails, as any save is" with scenarios 
       make_link("plan", "wall.txt")
     }
 
-    expect news(process, edit seen) == "" and process.exit_code() == 1
-    expect process.stderr() == "tiles: wall.txt: {reason}\n"
+    expect run.news() == "" and run.exit_code() == 1
+    expect run.stderr() == "tiles: wall.txt: {reason}\n"
   })
 }
 
@@ -628,14 +572,13 @@ test "two runs that save to one file at once both succeed, and leave one map" wi
 
 test "if the disk fills up, a followed map ends with its last map still saved" with scenarios {
   with_scan("1o..", () => {
-    process = start_command("map scan --follow --save wall.txt")
-    var seen: Size = 0
-    expect news(process, edit seen) == first_map
+    var run = Run.start("map scan --follow --save wall.txt")
+    expect run.news() == first_map
 
     main_host().edit_disk(disk => disk.free_bytes = 10)
     write([strip.closing(1, 0, 1)])
-    expect news(process, edit seen) == "" and process.exit_code() == 1
-    expect process.stderr() == "tiles: wall.txt: the disk is full\n"
+    expect run.news() == "" and run.exit_code() == 1
+    expect run.stderr() == "tiles: wall.txt: the disk is full\n"
     expect read_file("wall.txt") == first_map and names_in(".") == "data scan wall.txt"
   })
 }
@@ -662,15 +605,14 @@ test "the map is never saved over the scan" with scenarios {
 
 test "a saved file that becomes a link to the scan is refused from then on" with scenarios {
   with_scan("1o..", () => {
-    process = start_command("map scan --follow --save wall.txt")
-    var seen: Size = 0
-    expect news(process, edit seen) == first_map
+    var run = Run.start("map scan --follow --save wall.txt")
+    expect run.news() == first_map
 
     remove_file("wall.txt")
     make_link("scan", "wall.txt")
     write([strip.closing(1, 0, 1)])
-    expect news(process, edit seen) == "" and process.exit_code() == 1
-    expect process.stderr() == "tiles: wall.txt: the map can't be saved over the scan\n"
+    expect run.news() == "" and run.exit_code() == 1
+    expect run.stderr() == "tiles: wall.txt: the map can't be saved over the scan\n"
     expect read_file_bytes("scan") == file_of("11..")
   })
 }
@@ -735,13 +677,10 @@ fn lead_wall_to(file: Path, route: Route) {
 
 // Unlike read_file, this follows links. It also lifts any ban on reading.
 fn wall_bytes() -> List<u8> {
-  var contents = List<u8>()
   on_machine(() => {
     file_details.chmod(file_details.resolve_link("wall.txt"), 0o600)
-    contents = io.read("wall.txt")
+    io.read("wall.txt")
   })
-
-  contents
 }
 
 type Turn = first_save | later_save
@@ -751,9 +690,8 @@ type Turn = first_save | later_save
 // on.
 fn save_after(options: Str, turn: Turn, meddle: fn()) -> CommandResult? {
   if turn is :first_save { remove_file("scan") }
-  process = start_command("map scan --follow --save wall.txt{options}")
-  var seen: Size = 0
-  _ = news(process, edit seen)
+  var run = Run.start("map scan --follow --save wall.txt{options}")
+  _ = run.news()
   if turn is :later_save { remove_file("wall.txt") }
 
   meddle()
@@ -762,11 +700,11 @@ fn save_after(options: Str, turn: Turn, meddle: fn()) -> CommandResult? {
     :later_save => write([strip.closing(1, 0, 1)])
   }
 
-  stdout = news(process, edit seen)
-  if process.exit_code() is none and stdout.contains("##..\n\n") { return none }
+  stdout = run.news()
+  if run.exit_code() is none and stdout.contains("##..\n\n") { return none }
 
-  messages = process.stderr().trim_prefix("tiles: waiting for scan: it doesn't exist yet\n")
-  CommandResult { exit_code: process.exit_code() else 0, stdout, stderr: copy messages }
+  messages = run.stderr().trim_prefix("tiles: waiting for scan: it doesn't exist yet\n")
+  CommandResult { exit_code: run.exit_code() else 0, stdout, stderr: copy messages }
 }
 
 type MagicSize = Int where 0 <= it <= 8
@@ -843,21 +781,19 @@ test "saving goes on if the plan is out of reach once it has been read" with sce
 
 test "everything is withdrawn if the file can no longer be read" with scenarios {
   with_scan("111.", () => {
-    process = start_command("watch scan --region 2")
-    var seen: Size = 0
-    expect news(process, edit seen) == "{strip_line}release {left} version=3\n"
+    var run = Run.start("watch scan --region 2")
+    expect run.news() == "{strip_line}release {left} version=3\n"
     main_host().edit_disk(disk => disk.denied = ["scan"])
-    expect news(process, edit seen) == "withdraw {left}\n" and process.exit_code() == 1
+    expect run.news() == "withdraw {left}\n" and run.exit_code() == 1
   })
 }
 
 test "wiping a tile's stamps withdraws the regions that use it" with scenarios {
   with_scan("1111", () => {
-    process = start_command("watch scan --region 2")
-    var seen: Size = 0
-    expect news(process, edit seen).count("release") == 2
+    var run = Run.start("watch scan --region 2")
+    expect run.news().count("release") == 2
     write([Write { at: 0, bytes: file_of("111.") }])
-    expect news(process, edit seen) == "withdraw {right}\n"
+    expect run.news() == "withdraw {right}\n"
   })
 }
 
