@@ -519,22 +519,28 @@ test "a file that's out of reach is left alone while the map stays the same" wit
   })
 }
 
+table Obstacle | reason: Str {
+  full_disk    | "the disk is full"
+  link_to_plan | "the map can't be saved over the plan"
+}
+
 test "putting the map back is refused, or fails, as any save is" with scenarios {
   with_planned_scan("1o..", "####", () => {
     var run = Run.start("map scan --plan plan --follow --save wall.txt")
     _ = run.news()
 
     remove_file("wall.txt")
-    reason = each("the disk is full", "the map can't be saved over the plan")
-    if reason == "the disk is full" {
-      main_host().edit_disk(disk => disk.free_bytes = 10)
-    } else {
-      write_file("plan", "")
-      make_link("plan", "wall.txt")
+    obstacle = each(Obstacle.all)
+    match obstacle {
+      :full_disk => main_host().edit_disk(disk => disk.free_bytes = 10)
+      :link_to_plan => {
+        write_file("plan", "")
+        make_link("plan", "wall.txt")
+      }
     }
 
     expect run.news() == "" and run.exit_code() == 1
-    expect run.stderr() == "tiles: wall.txt: {reason}\n"
+    expect run.stderr() == "tiles: wall.txt: {obstacle.reason}\n"
   })
 }
 
@@ -737,13 +743,21 @@ test "a save replaces a file exactly if it can tell that it isn't a scan" (
 // What has become of the plan's own name since the plan was read.
 type PlanName = kept | removed | taken_by_new_plan
 
+// The file that wall.txt is made to lead to.
+type Target = file_that_was_read | copy_of_plan | holder_of_name
+
+table path_of(target: Target) -> Path {
+  :file_that_was_read => "same"
+  :copy_of_plan       => "copy"
+  :holder_of_name     => "plan"
+}
+
 test "a save replaces a file exactly if it isn't this run's plan, whatever it's called by then"
     with scenarios {
   (route, turn, name) = (each(Route.all), each(Turn.all), each(PlanName.all))
   with_planned_scan("1o..", "####", () => {
-    // These are the file that was read, a copy of it, and whatever has its name now.
-    target: Path = each("same", "copy", "plan")
-    if target.display() == "plan" and (name is :removed or route is :renamed) { return }
+    target = each(Target.all)
+    if target is :holder_of_name and (name is :removed or route is :renamed) { return }
 
     write_file("copy", "####")
     ending = save_after(" --plan plan", turn, () => {
@@ -753,10 +767,10 @@ test "a save replaces a file exactly if it isn't this run's plan, whatever it's 
         if name is :taken_by_new_plan { io.save("plan", "####") }
       })
 
-      lead_wall_to(target, route)
+      lead_wall_to(path_of(target), route)
     })
 
-    if target.display() == "copy" {
+    if target is :copy_of_plan {
       expect ending is none and wall_bytes().starts_with("##..\n\n")
     } else {
       expect ending == failure("wall.txt: the map can't be saved over the plan")
