@@ -1,8 +1,15 @@
 // Helps the tests that run the real main to work on their simulated machine.
 import file_details
 import io
-import server/scenarios { HostProcess, main_host, start_command, wait }
-import ./samples { Write }
+import server/scenarios { CommandResult, HostProcess, main_host, start_command, wait }
+import ../samples { Write }
+
+pub const clear_screen = "\x1b[H\x1b[2J"
+
+// How a command ends if it fails with this message before printing anything.
+pub fn failure(message: Str) -> CommandResult {
+  CommandResult { exit_code: 1, stderr: "tiles: {message}\n" }
+}
 
 // Runs code as another program on the machine would. It isn't expected to fail.
 pub fn on_machine<R>(action: fn() -> R fails io.Error) -> R {
