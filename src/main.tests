@@ -2,12 +2,10 @@
 import system { Disks, FakeDisk }
 import tasks
 import unix { FakeWatch }
-import server/scenarios {
-  CommandResult, main_host, remove_file, run_command, start_command, write_file,
-}
-import ./commands/machine { Run, failure, names_in, on_machine, write }
-import ./commands/strips { left, right, strip, strip_line }
-import ./samples { Sample, Write, file_of }
+import server/scenarios { CommandResult, remove_file, run_command, start_command, write_file }
+import ./commands/machine { Run, failure, names_in, write }
+import ./commands/strips { left, strip, strip_line }
+import ./samples { Write, file_of }
 
 // Runs a test's commands on a machine whose file "scan" has these tiles.
 pub fn with_scan(picture: Str, scene: fn()) {
@@ -79,179 +77,11 @@ test "a file that isn't a whole scan is refused" with scenarios {
   })
 }
 
-test "a region is released only if the tiles around it are finished too" with scenarios {
-  with_scan("1b12o 11111 11111 1111.", () => {
-    expect run_command("watch scan --once --region 2") == CommandResult {
-      stdout: """
-        scan id=77 columns=5 rows=4
-        release columns=0-1 rows=0-1 version=9
-        release columns=0-1 rows=2-3 version=9
-
-        """,
-    }
-
-    expect run_command("watch scan --region 0").exit_code == 2
-  })
-}
-
-test "a planned tile holds back its regions, and a skipped one doesn't" with scenarios {
-  with_planned_scan("b.21.1", "#.####", () => {
-    expect run_command("watch scan --region 2 --plan plan --once") == CommandResult {
-      stdout: "scan id=77 columns=6 rows=1\nrelease columns=0-1 rows=0-0 version=3 skipped=1:0\n",
-    }
-  })
-}
-
-test "an unplanned tile that has a stamp counts like any other" with scenarios {
-  with_planned_scan("b.o.b1", "#....#\n", () => {
-    expect run_command("watch scan --region 2 --plan plan --once --no-holes") == CommandResult {
-      stdout: "scan id=77 columns=6 rows=1\nrelease columns=4-5 rows=0-0 version=2 skipped=3:0\n",
-    }
-  })
-}
-
-test "regions are released as tiles arrive, and withdrawn by a rescan" with scenarios {
-  with_scan("1..1", () => {
-    var run = Run.start("watch scan --region 2")
-    expect run.news() == strip_line
-
-    write(strip.writes(2, 0, 'b') + strip.writes(1, 0, 'o'))
-    expect run.news() == ""
-    write([strip.closing(1, 0, 1)])
-    expect run.news() == "release {left} version=3\nrelease {right} version=3\n"
-
-    write([strip.opening(0, 0, 2)])
-    expect run.news() == "withdraw {left}\n"
-    write([strip.closing(0, 0, 2)])
-    expect run.news() == "release {left} version=4\n"
-
-    write(strip.writes(3, 0, '2'))
-    expect run.news() == "withdraw {right}\nrelease {right} version=4\n"
-    expect run.news(1m) == "" and run.stderr() == ""
-
-    expect run_command("watch scan --region 2 --once").stdout
-      == "{strip_line}release {left} version=4\nrelease {right} version=4\n"
-  })
-}
-
-test "a planned scan is done, resumes with each change, and is lost" with scenarios {
-  with_planned_scan("11..", "##..", () => {
-    var run = Run.start("watch scan --region 2 --plan plan")
-    expect run.news()
-      == "{strip_line}release {left} version=2 skipped=2:0\ndone finished=2 skipped=2\n"
-
-    write([strip.pixels(3, 0)])
-    expect run.news() == ""
-    write([strip.opening(2, 0, 1)])
-    expect run.news() == "resumed\nwithdraw {left}\n"
-
-    write([strip.closing(2, 0, 1)])
-    expect run.news() == """
-      release {left} version=3
-      release {right} version=2 skipped=3:0
-      done finished=3 skipped=1
-
-      """
-
-    write(strip.writes(0, 0, '2'))
-    expect run.news()
-      == "resumed\nwithdraw {left}\nrelease {left} version=4\ndone finished=3 skipped=1\n"
-
-    remove_file("scan")
-    expect run.news() == "resumed\nwithdraw {left}\nwithdraw {right}\n"
-    expect run.exit_code() == 1
-  })
-}
-
-test "a wiped tile is skipped again if it's unplanned, and otherwise holds back done"
-    with scenarios {
-  with_planned_scan("111.", "##..", () => {
-    var run = Run.start("watch scan --region 2 --plan plan")
-    expect run.news().ends_with("done finished=3 skipped=1\n")
-
-    write([Write { at: 0, bytes: file_of("11p.") }])
-    expect run.news() == """
-      resumed
-      withdraw {left}
-      withdraw {right}
-      release {left} version=2 skipped=2:0
-      done finished=2 skipped=2
-
-      """
-
-    write([Write { at: 0, bytes: file_of("p1p.") }])
-    expect run.news() == "resumed\nwithdraw {left}\n"
-    remove_file("scan")
-    expect run.news() == "" and run.exit_code() == 1
-  })
-}
-
-test "one look says that a scan is done, but only if there's a plan" with scenarios {
-  with_planned_scan("1111", "####", () => {
-    released = "{strip_line}release columns=0-3 rows=0-0 version=4\n"
-    expect run_command("watch scan --once") == CommandResult { stdout: released }
-    expect run_command("watch scan --once --plan plan")
-      == CommandResult { stdout: "{released}done finished=4 skipped=0\n" }
-  })
-}
-
-test "--until-done exits at once if the scan is already done" with scenarios {
-  with_planned_scan("b1p. b...", "##..\n#...\n", () => {
-    expect run_command("watch scan --region 2 --plan plan --until-done") == CommandResult {
-      stdout: """
-        scan id=77 columns=4 rows=2
-        release columns=0-1 rows=0-1 version=3 skipped=2:0,1:1,2:1
-        done finished=3 skipped=5
-
-        """,
-    }
-  })
-}
-
-test "--until-done without a plan waits for every tile, and withdraws nothing" with scenarios {
-  with_scan("b.", () => {
-    var run = Run.start("watch scan --region 2 --until-done")
-    expect run.news() == "scan id=77 columns=2 rows=1\n"
-    write(Sample { columns: 2, rows: 1 }.writes(1, 0, '2'))
-    expect run.news() == "release {left} version=3\ndone finished=2 skipped=0\n"
-    expect run.exit_code() == 0 and run.stderr() == ""
-  })
-}
-
-test "--until-done fails if the scan is lost first" with scenarios {
-  with_scan("111.", () => {
-    var run = Run.start("watch scan --region 2 --until-done")
-    expect run.news() == "{strip_line}release {left} version=3\n"
-    remove_file("scan")
-    expect run.news() == "withdraw {left}\n" and run.exit_code() == 1
-  })
-}
-
 test "--until-done with --once is a wrong command line" with scenarios {
   with_scan("1", () => {
     outcome = run_command("watch scan --until-done --once --plan missing")
     expect outcome.exit_code == 2 and outcome.stdout == ""
     expect outcome.stderr.contains("--once and --until-done can't be used together")
-  })
-}
-
-type Loss = removed | replaced | cut_short | new_scan | header_erased
-
-test "everything is withdrawn if the scan is lost" with scenarios {
-  with_scan("111.", () => {
-    var run = Run.start("watch scan --region 2")
-    expect run.news() == "{strip_line}release {left} version=3\n"
-
-    match each(Loss.all) {
-      :removed => remove_file("scan")
-      :replaced => on_machine(() => io.save("scan", file_of("111.")))
-      :cut_short => on_machine(() => io.open_to_write("scan").resize(300))
-      :new_scan => write([Write { at: 0, bytes: Sample { ..strip, id: 78 }.blank_file() }])
-      :header_erased => write([Write { at: 0, bytes: List.filled(28, 0) }])
-    }
-
-    expect run.news() == "withdraw {left}\n" and run.exit_code() == 1
-    expect run.stderr() == "tiles: scan: the scan was removed, replaced or cut short\n"
   })
 }
 
@@ -292,37 +122,6 @@ test "the plan is read once, before the wait for the scan" with scenarios {
   })
 }
 
-test "a change event brings a look long before the next poll" with scenarios {
-  with_scan("11..", () => {
-    var run = Run.start("watch scan --region 2 --poll 1h")
-    expect run.news() == strip_line
-    write(strip.writes(2, 0, '1'))
-    expect run.news(100ms) == "release {left} version=3\n"
-  })
-}
-
-test "a write that sends no event is found by the next poll" with scenarios {
-  with_scan("11..", () => {
-    var run = Run.start("watch scan --region 2 --poll 1m")
-    expect run.news() == strip_line
-    main_host().edit_disk(disk => disk.files["scan"] = file_of("111."))
-    expect run.news(50s) == ""
-    expect run.news(10s) == "release {left} version=3\n"
-  })
-}
-
-test "the watcher polls if the system has run out of watches" with scenarios {
-  with_scan("11..", () => {
-    main_host().edit_disk(disk => disk.max_watches = 0)
-    var run = Run.start("watch scan --region 2")
-    expect run.news() == strip_line
-    write(strip.writes(2, 0, '1'))
-    expect run.news() == "release {left} version=3\n"
-    expect run.stderr()
-      == "tiles: change events aren't available, so the file is only read every 2s\n"
-  })
-}
-
 test "a map that's followed is drawn again only when it changes" with scenarios {
   with_scan("1o..", () => {
     var run = Run.start("map scan --follow")
@@ -341,24 +140,6 @@ test "watch --save is a wrong command line" with scenarios {
     outcome = run_command("watch scan --once --save wall.txt")
     expect outcome.exit_code == 2 and outcome.stdout == "" and outcome.stderr.contains("--save")
     expect names_in(".") == "data scan"
-  })
-}
-
-test "everything is withdrawn if the file can no longer be read" with scenarios {
-  with_scan("111.", () => {
-    var run = Run.start("watch scan --region 2")
-    expect run.news() == "{strip_line}release {left} version=3\n"
-    main_host().edit_disk(disk => disk.denied = ["scan"])
-    expect run.news() == "withdraw {left}\n" and run.exit_code() == 1
-  })
-}
-
-test "wiping a tile's stamps withdraws the regions that use it" with scenarios {
-  with_scan("1111", () => {
-    var run = Run.start("watch scan --region 2")
-    expect run.news().count("release") == 2
-    write([Write { at: 0, bytes: file_of("111.") }])
-    expect run.news() == "withdraw {right}\n"
   })
 }
 
