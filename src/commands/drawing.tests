@@ -1,6 +1,7 @@
 // What `map` prints.
 import server/scenarios { CommandResult, run_command, start_command }
 import ../main { with_planned_scan, with_scan }
+import ../samples { Sample, Write }
 import ./machine { Run, clear_screen, write }
 import ./strips { strip }
 
@@ -13,6 +14,33 @@ test "the map shows empty, unfinished, complete and rescanned tiles" with scenar
 
 test "a black tile is finished, and pixels or another scan's stamps aren't" with scenarios {
   with_scan("bpx", () => { expect run_command("map scan").stdout.starts_with("#..\n") })
+}
+
+test "only a tile's own two stamps, from one pass, make it finished" with scenarios {
+  sample = Sample { columns: 7, rows: 1 }
+  with_scan("......b", () => {
+    // The first three tiles have another tile's stamps, their own swapped, and those of pass 0.
+    write([
+      Write { ..sample.opening(6, 0, 1), at: sample.opening(0, 0, 1).at },
+      Write { ..sample.closing(6, 0, 1), at: sample.closing(0, 0, 1).at },
+      Write { ..sample.closing(1, 0, 1), at: sample.opening(1, 0, 1).at },
+      Write { ..sample.opening(1, 0, 1), at: sample.closing(1, 0, 1).at },
+      sample.opening(2, 0, 0),
+      sample.closing(2, 0, 0),
+    ])
+
+    // The next three have a closing stamp that's alone, from a later pass, and from another scan.
+    write([
+      sample.closing(3, 0, 1),
+      sample.opening(4, 0, 1),
+      sample.closing(4, 0, 2),
+      sample.opening(5, 0, 1),
+      Sample { ..sample, id: 78 }.closing(5, 0, 1),
+    ])
+
+    legend = ". 3 empty   o 3 unfinished   # 1 complete   R 0 rescanned"
+    expect run_command("map scan") == CommandResult { stdout: "...ooo#\n\n{legend}\n" }
+  })
 }
 
 test "the map shows an unplanned tile as skipped, unless it has a stamp" with scenarios {

@@ -21,6 +21,38 @@ test "a region is released only if the tiles around it are finished too" with sc
   })
 }
 
+test "a tile that's being rescanned holds back just the regions that use it" with scenarios {
+  with_scan("b1b1b 1b1b1 b1r1b 1b1b1 b1b13", () => {
+    expect run_command("watch scan --once --region 2") == CommandResult {
+      stdout: """
+        scan id=77 columns=5 rows=5
+        release columns=4-4 rows=0-1 version=6
+        release columns=4-4 rows=2-3 version=10
+        release columns=0-1 rows=4-4 version=6
+        release columns=2-3 rows=4-4 version=10
+        release columns=4-4 rows=4-4 version=6
+
+        """,
+    }
+  })
+}
+
+test "regions are 4 tiles wide by default, passes can jump, and a file can run on" with scenarios {
+  sample = Sample { columns: 6, rows: 1 }
+  with_scan("bbbb.b", () => {
+    notes = Write { at: sample.blank_file().size, bytes: copy "operator notes\n".bytes }
+    write([sample.opening(4, 0, 100), sample.closing(4, 0, 100), notes])
+    expect run_command("watch scan --once") == CommandResult {
+      stdout: """
+        scan id=77 columns=6 rows=1
+        release columns=0-3 rows=0-0 version=104
+        release columns=4-5 rows=0-0 version=102
+
+        """,
+    }
+  })
+}
+
 test "a planned tile holds back its regions, and a skipped one doesn't" with scenarios {
   with_planned_scan("b.21.1", "#.####", () => {
     expect run_command("watch scan --region 2 --plan plan --once") == CommandResult {

@@ -7,7 +7,8 @@ import ./strips { left, strip_line }
 
 test "--until-done with --once is a wrong command line" with scenarios {
   with_scan("1", () => {
-    outcome = run_command("watch scan --until-done --once --plan missing")
+    options = each("--once --until-done", "--until-done --once --plan missing")
+    outcome = run_command("watch scan {options}")
     expect outcome.exit_code == 2 and outcome.stdout == ""
     expect outcome.stderr.contains("--once and --until-done can't be used together")
   })
@@ -29,6 +30,13 @@ test "a bad plan is refused without waiting for the scan" with scenarios {
     write_file("plan", "..\n")
     expect run_command("{command} --plan plan") == failure("plan: the plan has no #")
     expect run_command("{command} --plan other") == failure("other: no such file or folder")
+  })
+}
+
+test "a plan that ends in a blank line is refused" with scenarios {
+  with_planned_scan("bb", "##\n\n", () => {
+    expect run_command("map scan --plan plan")
+      == failure("plan: line 2 of the plan isn't the same length as the first")
   })
 }
 
@@ -61,6 +69,25 @@ test "a file that isn't a whole scan is refused" with scenarios {
     write_file("other", file_of("11")[..100])
     expect run_command("map other") == failure("other: it's shorter than its header says")
     expect run_command("map").exit_code == 2
+  })
+}
+
+test "one look doesn't wait for a scan that's a byte short, or has a wrong checksum"
+    with scenarios {
+  whole = file_of("bb")
+  with_scan("bb", () => {
+    write_file("short", whole[..whole.size - 1])
+    expect run_command("watch short --once") == failure("short: it's shorter than its header says")
+
+    write([Write { at: 16, bytes: [1] }])  // The header now has one column.
+    expect run_command("map scan") == failure("scan: its header is incomplete or damaged")
+  })
+}
+
+test "watch doesn't wait for a file of another kind" with scenarios {
+  with_scan("1", () => {
+    write_file("notes.txt", "Slide 14, stained on Monday.\n")
+    expect run_command("watch notes.txt") == failure("notes.txt: it isn't a scan file")
   })
 }
 
