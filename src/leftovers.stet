@@ -2,7 +2,7 @@
 //
 // A save only clears the name that it's about to use, and file_changes.remove_temps clears a whole
 // folder, of whatever has a name of the kind. So this follows std's own rules for naming and
-// locking those files, and map_file.tests checks it against std's saves.
+// locking those files, and leftovers.tests checks it against std's saves.
 import file_details
 import fnv
 import io
