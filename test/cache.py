@@ -7,7 +7,7 @@ import os
 import random
 import time
 
-from scans import Scan, Stitcher, run
+from scans import Scan, Stitcher, run, skip
 
 libc = ctypes.CDLL(None)
 
@@ -29,7 +29,7 @@ def make_scan(side, pixel_bytes, tiles, is_reserved):
     """The tiles are black, to spare the disk. Their pixels take as much cache as any others."""
     scan = Scan("scan", side, side, pixel_bytes)
     if is_reserved:
-        os.posix_fallocate(scan.file, 0, scan.size)
+        scan.reserve()
     for number in tiles:
         scan.tile(number % side, number // side, is_black=True)
     return scan
@@ -51,9 +51,7 @@ def stitch(scan, first, count):
 scan = make_scan(1, 1 << 20, [0], is_reserved=False)
 drop_from_cache(scan)
 if cached_bytes(scan):
-    with open(os.environ["SKIP_FILE"], "w") as reason:
-        reason.write("this file system keeps its files in memory")
-    raise SystemExit
+    skip("this file system keeps its files in memory")
 discard(scan)
 
 cases = [(3600, False, []), (8, True, []), (8, False, ["--no-holes"])]
@@ -106,7 +104,7 @@ for (side, pixel_bytes), is_reserved, options in itertools.product(
 # Reserved space counts as data once it's cached, but looks don't read ever further into it.
 scan = make_scan(60, 1 << 20, range(8), is_reserved=True)
 drop_from_cache(scan)
-if os.lseek(scan.file, 0, os.SEEK_HOLE) < scan.size:  # This file system reports holes.
+if scan.reports_holes():
     stitch(scan, 0, 8)
     reads = [run("map", "scan")[1] for _ in range(30)]
     assert reads[-1] - reads[9] < 10 and reads[-1] < 3600, reads

@@ -9,7 +9,7 @@ from scans import Scan, run
 COLUMNS, ROWS = 24, 16
 
 
-def fill(scan):
+def scan_tiles(scan):
     """Scans the same tiles each time, and returns the map that they should give."""
     rng, picture = random.Random(1), ""
     for row in range(ROWS):
@@ -48,11 +48,11 @@ for pixel_bytes in [100, 3 * 4096 - 41, 65536]:
     for allocation in ["sparse", "reserved", "zeros", "junk"]:
         scan = Scan(f"{allocation}-{pixel_bytes}", COLUMNS, ROWS, pixel_bytes)
         if allocation == "reserved":
-            os.posix_fallocate(scan.file, 0, scan.size)
+            scan.reserve()
         if allocation in ["zeros", "junk"]:
-            scan.write(28, (b"\0" if allocation == "zeros" else b"\xff") * (scan.size - 28))
+            scan.fill(0 if allocation == "zeros" else 0xFF)
 
-        picture = fill(scan)
+        picture = scan_tiles(scan)
         for options, env in [([], None), (["--no-holes"], None), ([], refusing)]:
             assert run("map", scan.path, *options, env=env)[0].startswith(picture + "\n"), scan.path
             feeds.add(run("watch", scan.path, "--once", *options, env=env)[0])
@@ -71,5 +71,5 @@ for options, env in [(["--no-holes"], None), ([], refusing)]:
     same_picture, all_reads = run("map", scan.path, *options, env=env)
     assert same_picture == picture and all_reads >= 20_000, all_reads
 
-if os.lseek(scan.file, 0, os.SEEK_HOLE) < scan.size:  # This file system reports holes.
+if scan.reports_holes():
     assert reads < 100, reads

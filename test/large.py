@@ -4,13 +4,11 @@ import os
 import subprocess
 import time
 
-from scans import PROGRAM, Scan, Stitcher, run
+from scans import PROGRAM, Scan, Stitcher, run, skip
 
 scan = Scan("large", 1000, 1000, 1 << 20)
-if os.lseek(scan.file, 0, os.SEEK_HOLE) == scan.size:
-    with open(os.environ["SKIP_FILE"], "w") as reason:
-        reason.write("this file system reports no holes")
-    raise SystemExit
+if not scan.reports_holes():
+    skip("this file system reports no holes")
 
 for row in range(900, 1000):
     for column in range(900, 1000):

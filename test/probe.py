@@ -33,7 +33,7 @@ os.mkfifo("pipe")
 expected, reads = look()
 assert "# 25 complete" in expected
 assert expected.endswith("release columns=16-19 rows=16-19 version=25\n")
-if os.lseek(scan.file, 0, os.SEEK_HOLE) < scan.size:  # This file system reports holes.
+if scan.reports_holes():
     assert reads < STAMPS, reads
 
 for faults in [

@@ -48,9 +48,9 @@ os.mkdir("scans")
 for allocation in ["sparse", "reserved", "zeros"]:
     scan = Scan(f"scans/{allocation}", 6, 2, 50_000)
     if allocation == "reserved":
-        os.posix_fallocate(scan.file, 0, scan.size)
+        scan.reserve()
     if allocation == "zeros":
-        scan.write(28, bytes(scan.size - 28))
+        scan.fill(0)
 
     for column in range(3):
         scan.tile(column, 0)

@@ -1,4 +1,4 @@
-"""Writes real scan files for the scripts in this folder, by the format that README.md gives."""
+"""Helps the scripts in this folder write real scans, by README.md's format, and watch them."""
 import os
 import select
 import struct
@@ -7,6 +7,13 @@ import time
 import zlib
 
 PROGRAM = os.environ["PROGRAM"]
+
+
+def skip(reason):
+    """Ends a script that can't run on this machine."""
+    with open(os.environ["SKIP_FILE"], "w") as file:
+        file.write(reason)
+    raise SystemExit
 
 
 class Scan:
@@ -21,6 +28,18 @@ class Scan:
 
     def write(self, at, data):
         assert os.pwrite(self.file, data, at) == len(data)
+
+    def reserve(self):
+        """Allocates the whole file, without writing to it."""
+        os.posix_fallocate(self.file, 0, self.size)
+
+    def fill(self, byte):
+        """Allocates the whole file, by writing this byte over all the slots."""
+        self.write(28, bytes([byte]) * (self.size - 28))
+
+    def reports_holes(self):
+        """Whether the file system reports a hole in this file, which some never do."""
+        return os.lseek(self.file, 0, os.SEEK_HOLE) < self.size
 
     def slot(self, column, row):
         return 28 + (row * self.columns + column) * (self.pixel_bytes + 40)
