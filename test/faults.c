@@ -4,11 +4,14 @@
 //   OPEN_INSTEAD  This file is opened instead, as if it had taken the other's name for a moment.
 //   CLAIM_INODE   An open file seems to have this inode number, on another device.
 //   STAT_ERROR    Asking which file is open fails with this error number.
+//   SEEK_ERROR    Asking where the holes are fails with this error number.
 #define _GNU_SOURCE
 #include <errno.h>
 #include <fcntl.h>
 #include <stdlib.h>
 #include <sys/stat.h>
+#include <sys/syscall.h>
+#include <unistd.h>
 
 static int fail(const char *number) {
   errno = atoi(number);
@@ -32,4 +35,14 @@ int fstat(int descriptor, struct stat *status) {
   }
 
   return 0;
+}
+
+off_t lseek(int descriptor, off_t offset, int whence) {
+  const char *error = getenv("SEEK_ERROR");
+  if (error) return fail(error);
+  return syscall(SYS_lseek, descriptor, offset, whence);
+}
+
+off64_t lseek64(int descriptor, off64_t offset, int whence) {
+  return lseek(descriptor, offset, whence);
 }

@@ -1,9 +1,10 @@
 #!/usr/bin/env python3
 """The same tiles give the same results however the file is allocated, and holes save reads."""
+import errno
 import os
 import random
-import subprocess
 
+from faults import environment_with
 from scans import Scan, run
 
 COLUMNS, ROWS = 24, 16
@@ -28,17 +29,9 @@ def scan_tiles(scan):
     return picture
 
 
-def refusing_holes():
-    """Returns an environment in which lseek fails as it does on a system without SEEK_DATA."""
-    source = "#include <errno.h>\n" + "".join(
-        f"long {name}() {{ errno = EINVAL; return -1; }}\n" for name in ["lseek", "lseek64"]
-    )
-    compile_it = ["cc", "-shared", "-fPIC", "-xc", "-", "-o", "refuse.so"]
-    subprocess.run(compile_it, input=source, text=True, check=True)
-    return {**os.environ, "LD_PRELOAD": os.path.abspath("refuse.so")}
+# This is how lseek fails on a system without SEEK_DATA.
+refusing = environment_with(SEEK_ERROR=errno.EINVAL)
 
-
-refusing = refusing_holes()
 with open("plan", "w") as plan:
     plan.write(("#" * 4 + "." * (COLUMNS - 4) + "\n") * ROWS)
 

@@ -2,21 +2,17 @@
 """If the probe for holes can't open the scan, or opens another file, every stamp is read."""
 import errno
 import os
-import subprocess
 
+from faults import environment_with
 from scans import Scan, run
 
 SIDE = 20
 STAMPS = 2 * SIDE * SIDE
 
-source = os.path.join(os.path.dirname(__file__), "faults.c")
-subprocess.run(["cc", "-shared", "-fPIC", source, "-o", "faults.so"], check=True)
-
 
 def look(**faults):
     """Returns the map and the stitcher's lines, and the number of reads that the map took."""
-    env = {**os.environ, "LD_PRELOAD": os.path.abspath("faults.so")}
-    env.update((name, str(value)) for name, value in faults.items())
+    env = environment_with(**faults)
     picture, reads = run("map", "scan", env=env)
     return picture + run("watch", "scan", "--once", env=env)[0], reads
 
