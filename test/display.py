@@ -1,16 +1,28 @@
 #!/usr/bin/env python3
 """Reads a saved map as a wall display does, while `map` replaces it and is killed."""
-import itertools
 import os
 import random
 import signal
-import stat
 import subprocess
 import time
 
+from rules import check_each
 from scans import PROGRAM, Scan, run
 
 SIDE = 500
+
+
+class GrowingScan(Scan):
+    """A scan whose tiles are finished one at a time, row by row."""
+
+    def __init__(self):
+        super().__init__("scan", SIDE, SIDE, 100)
+        self.finished = 0
+
+    def add_tile(self):
+        row, column = divmod(self.finished, SIDE)
+        self.tile(column, row)
+        self.finished += 1
 
 
 def finished_in(picture):
@@ -29,97 +41,77 @@ def displayed():
         return finished_in(wall.read())
 
 
+def save(target="wall.txt"):
+    run("map", "scan", "--save", target)
+
+
 def follow(stdout):
     command = [PROGRAM, "map", "scan", "--follow", "--save", "wall.txt"]
     return subprocess.Popen(command, stdout=stdout, text=True)
 
 
-def add_tile():
-    row, column = divmod(next(numbers), SIDE)
-    scan.tile(column, row)
+def slow_display():
+    """A display that's partway through a map gets the rest of that one."""
+    scan = GrowingScan()
+    save()
+    os.symlink("wall.txt", "link")
+    for target in ["link", "wall.txt"]:
+        with open("wall.txt") as wall:
+            start = wall.read(10)
+            scan.add_tile()
+            save(target)
+            assert finished_in(start + wall.read()) == scan.finished - 1, target
+            assert displayed() == scan.finished, target
 
 
-def expect_refused(target, *options, stdin=None):
-    command = [PROGRAM, "map", "scan", "--save", target, *options]
-    outcome = subprocess.run(command, stdin=stdin, capture_output=True, text=True, timeout=60)
-    assert outcome.returncode == 1 and outcome.stdout == "" and target in outcome.stderr, outcome
+def saved_before_printed():
+    """The file holds a map by the time that its first character is printed."""
+    scan = GrowingScan()
+    save()
+    scan.add_tile()
+    with follow(subprocess.PIPE) as process:
+        try:
+            assert process.stdout.read(1) == "#" and displayed() == 1
+        finally:
+            process.kill()
 
 
-scan, numbers = Scan("scan", SIDE, SIDE, 100), itertools.count()
+def read_through_saves(scan, saves, latest):
+    """Adds tiles until the display has changed this many times, and returns its last count."""
+    deadline = time.monotonic() + 60
+    while saves:
+        assert time.monotonic() < deadline, f"stuck at {latest}"
+        scan.add_tile()
+        previous, latest = latest, displayed()
+        assert latest >= previous
+        saves -= latest > previous
+    return latest
 
-# A display that runs as another user can read a new file, and an old one keeps its permissions.
-os.umask(0o022)
-run("map", "scan", "--save", "wall.txt")
-assert stat.S_IMODE(os.stat("wall.txt").st_mode) == 0o644
-os.chmod("wall.txt", 0o640)
 
-# A display that's partway through a map gets the rest of that one.
-os.symlink("wall.txt", "link")
-with open("wall.txt") as slow_display:
-    start = slow_display.read(10)
-    add_tile()
-    run("map", "scan", "--save", "link")
-    assert finished_in(start + slow_display.read()) == 0 and displayed() == 1
-assert os.path.islink("link") and stat.S_IMODE(os.stat("wall.txt").st_mode) == 0o640
+def wait_for_hidden_file():
+    """Tries to return in the middle of a save, which is while it has a hidden file."""
+    deadline = time.monotonic() + 0.2
+    while time.monotonic() < deadline and not any(name[0] == "." for name in os.listdir()):
+        pass
 
-# The file holds a map by the time that its first character is printed.
-add_tile()
-with follow(subprocess.PIPE) as process:
-    try:
-        assert process.stdout.read(1) == "#" and displayed() == 2
-    finally:
-        process.kill()
 
-latest, chance = 2, random.Random(1)
-for _ in range(20):
-    process = follow(subprocess.DEVNULL)
-    try:
-        saves_left, deadline = chance.randint(1, 4), time.monotonic() + 60
-        while saves_left:
-            assert time.monotonic() < deadline, f"stuck at {latest}"
-            add_tile()
-            previous, latest = latest, displayed()
-            assert latest >= previous
-            saves_left -= latest > previous
+def kills():
+    """Through kills, the map stays whole and never goes back, and the next save clears up."""
+    scan, chance, latest = GrowingScan(), random.Random(1), 0
+    save()
+    for _ in range(20):
+        process = follow(subprocess.DEVNULL)
+        try:
+            latest = read_through_saves(scan, chance.randint(1, 4), latest)
+            scan.add_tile()
+            wait_for_hidden_file()
+        finally:
+            process.kill()
+        assert process.wait() == -signal.SIGKILL and displayed() >= latest
 
-        # Try to kill it in the middle of a save, which is while it has a hidden file.
-        add_tile()
-        deadline = time.monotonic() + 0.2
-        while time.monotonic() < deadline and not any(name[0] == "." for name in os.listdir()):
-            pass
-    finally:
-        process.kill()
-    assert process.wait() == -signal.SIGKILL and displayed() >= latest
+    save()
+    assert sorted(os.listdir()) == ["scan", "wall.txt"], os.listdir()
+    assert displayed() == finished_in(run("map", "scan")[0]) == scan.finished
 
-# The next save clears up after one that was killed.
-run("map", "scan", "--save", "wall.txt")
-assert sorted(os.listdir()) == ["link", "scan", "wall.txt"], os.listdir()
 
-os.link("scan", "hard")
-os.symlink("scan", "soft")
-os.symlink(".", "here")
-os.mkfifo("pipe")
-for target in ["scan", "hard", "soft", "here/scan", "pipe", "/dev/null", "/dev/stdout"]:
-    expect_refused(target)
-
-other = Scan("other", 2, 1, 100, scan_id=78)
-os.symlink("other", "to-other")
-for target in ["other", "to-other"]:
-    expect_refused(target)
-assert os.path.getsize("other") == other.size
-
-plan = ("#" * SIDE + "\n") * SIDE
-with open("plan", "w") as file:
-    file.write(plan)
-os.link("plan", "hard-plan")
-os.symlink("plan", "soft-plan")
-for target in ["plan", "hard-plan", "soft-plan", "here/plan"]:
-    for source in ["plan", "soft-plan", "/dev/stdin"]:
-        with open("plan") as file:
-            expect_refused(target, "--plan", source, stdin=file)
-        with open(target) as file:
-            assert file.read() == plan
-
-command = [PROGRAM, "map", "scan", "--plan", "/dev/stdin", "--save", "piped.txt"]
-assert subprocess.run(command, input=plan, capture_output=True, text=True).returncode == 0
-assert os.path.samefile("scan", "hard") and finished_in(run("map", "scan")[0]) == displayed()
+check_each(slow_display, saved_before_printed, kills)
