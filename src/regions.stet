@@ -20,10 +20,10 @@ pub spec fn Region.uses(self, column: Int, row: Int) -> Bool {
 }
 
 pub spec fn may_stitch(region: Region, grid: Grid) -> Bool {
-  all_settled(region, grid) and any_own_finished(region, grid)
+  all_used_settled(region, grid) and any_own_finished(region, grid)
 }
 
-spec fn all_settled(region: Region, grid: Grid) -> Bool {
+spec fn all_used_settled(region: Region, grid: Grid) -> Bool {
   every row in 0..grid.rows {
     every column in 0..grid.columns {
       if region.uses(column, row) { grid.at(column, row) is :finished(_) | :skipped }
@@ -39,7 +39,7 @@ spec fn any_own_finished(region: Region, grid: Grid) -> Bool {
   }
 }
 
-spec fn all_same(region: Region, before: Grid, after: Grid) -> Bool {
+spec fn all_used_same(region: Region, before: Grid, after: Grid) -> Bool {
   every row in 0..min(before.rows, after.rows) {
     every column in 0..min(before.columns, after.columns) {
       if region.uses(column, row) { before.at(column, row) == after.at(column, row) }
@@ -178,7 +178,7 @@ pub fn Region.skipped_tiles(self, grid: Grid) -> List<Position> {
 // This compares passes, so it also sees a rescan that began and ended between the two looks.
 fn Region.has_changed(self, before: Grid, after: Grid) -> Bool {
   require before.columns == after.columns and before.rows == after.rows
-  claim result == not all_same(self, before, after)
+  claim result == not all_used_same(self, before, after)
 
   used = @with_border(after)
   for row in used.top..used.bottom + 1 {
@@ -261,7 +261,7 @@ proof fn sum_rises(count: Int, risen: Int, before: fn(Int) -> Int, after: fn(Int
 // Tiles that a region doesn't use have no effect on its version.
 pub proof fn same_tiles_keep_version(region: Region, before: Grid, after: Grid) {
   require before.columns == after.columns and before.rows == after.rows
-  require all_same(region, before, after)
+  require all_used_same(region, before, after)
 
   claim region.version(before) == region.version(after)
 }
@@ -279,7 +279,7 @@ pub fn changes(regions: [Region], before: Grid, after: Grid) -> Changes {
     result.withdrawn.has(region)
       == (regions.has(region)
         and may_stitch(region, before)
-        and not all_same(region, before, after))
+        and not all_used_same(region, before, after))
   }
 
   // A stitcher that held the regions that were ready before now holds those that are ready after.

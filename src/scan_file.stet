@@ -58,8 +58,8 @@ spec fn has_no_stamp(contents: [u8], layout: Layout, tile: Position) -> Bool {
   }
 }
 
-// Whether README.md's table gives the tile this state. Its pixels play no part, and `follows` says
-// which of the tiles with no stamp are skipped.
+// Whether README.md's table gives the tile this state. Its pixels play no part, and
+// `agrees_with_plan` says which of the tiles with no stamp are skipped.
 spec fn is_state_of(state: Tile, contents: [u8], layout: Layout, tile: Position) -> Bool {
   (state is :empty | :skipped) == has_no_stamp(contents, layout, tile) and every pass: Pass {
     (state == :finished(pass))
@@ -86,7 +86,7 @@ spec fn is_unplanned(plan: Plan?, column: Int, row: Int) -> Bool {
 }
 
 // Whether the grid calls no planned tile skipped, and no unplanned tile empty.
-spec fn follows(grid: Grid, plan: Plan?) -> Bool {
+spec fn agrees_with_plan(grid: Grid, plan: Plan?) -> Bool {
   every row in 0..grid.rows {
     every column in 0..grid.columns {
       grid.at(column, row)
@@ -145,7 +145,7 @@ pub fn ScanFile.look(self) -> Grid {
   }
 
   // Whatever is written meanwhile, a planned tile is never found skipped.
-  claim if succeeds { follows(result, @plan) }
+  claim if succeeds { agrees_with_plan(result, @plan) }
 
   prefetch.all_stamps(@probe, @layout, from => @next_data(from))
   @look_with(from => {
@@ -162,7 +162,7 @@ fn ScanFile.next_data(self, from: Int) -> Extent? {
 // Only one grid describes a file, so looks that get truthful answers about holes, or none, agree.
 pub proof fn looks_agree(a: Grid, b: Grid, contents: [u8], layout: Layout, plan: Plan?) {
   require describes(a, contents, layout) and describes(b, contents, layout)
-  require follows(a, plan) and follows(b, plan)
+  require agrees_with_plan(a, plan) and agrees_with_plan(b, plan)
 
   claim every row in 0..layout.rows {
     every column in 0..layout.columns { a.at(column, row) == b.at(column, row) }
@@ -182,14 +182,14 @@ fn ScanFile.look_with(self, next_data: fn(Int) -> Extent?) -> Grid {
 
   // No survey's findings are returned without being confirmed.
   claim if succeeds {
-    ScanFile.confirm returned _ and ScanFile.mark_skipped returned _
+    ScanFile.confirm returned _ and ScanFile.recheck_unplanned returned _
   }
 
-  claim if succeeds { follows(result, @plan) }
+  claim if succeeds { agrees_with_plan(result, @plan) }
 
   var grid = @survey(next_data)
   @confirm(edit grid)
-  @mark_skipped(edit grid, next_data)
+  @recheck_unplanned(edit grid, next_data)
 
   // This comes last, so that it also catches a file that was swapped during the survey.
   if not @is_still_there() { fail ScanGone {} }
@@ -215,7 +215,7 @@ fn ScanFile.survey(self, next_data: fn(Int) -> Extent?) -> Grid {
     }
   }
 
-  claim if succeeds { follows(result, none) }
+  claim if succeeds { agrees_with_plan(result, none) }
 
   var grid = Grid.empty(@layout.columns, @layout.rows), cursor = Cursor.new()
   for row in 0..@layout.rows {
@@ -288,7 +288,7 @@ fn ScanFile.confirm(self, edit grid: Grid) {
     }
   }
 
-  claim if follows(old grid, none) { follows(grid, none) }
+  claim if agrees_with_plan(old grid, none) { agrees_with_plan(grid, none) }
 
   for row in 0..@layout.rows {
     for column in 0..@layout.columns {
@@ -304,34 +304,34 @@ fn ScanFile.confirm(self, edit grid: Grid) {
 // A survey can also find an unplanned tile empty just before it's begun, and its neighbor finished
 // only after. So a tile is skipped only if it still has no stamp now. Unless it was wiped, it then
 // had none when the survey ended, which is when the finished tiles were all finished.
-fn ScanFile.mark_skipped(self, edit grid: Grid, next_data: fn(Int) -> Extent?) {
+fn ScanFile.recheck_unplanned(self, edit grid: Grid, next_data: fn(Int) -> Extent?) {
   require grid.columns == @layout.columns and grid.rows == @layout.rows
 
   // It changes just the unplanned tiles that were empty, and finds none of them finished.
-  claim if succeeds { is_marked_up_to(grid, old grid, @plan, 0, grid.rows) }
+  claim if succeeds { is_rechecked_up_to(grid, old grid, @plan, 0, grid.rows) }
 
   // Whatever the survey saw, such a tile is skipped if it has no stamp now, and only then.
   claim every contents: List<u8> {
     if succeeds and io.holds(@file.name, contents) and holes.answers_fit(contents) {
-      marks_fit(grid, old grid, contents, @layout)
+      rechecks_fit(grid, old grid, contents, @layout)
     }
   }
 
   plan = @plan else return
   var cursor = Cursor.new()  // The holes that the survey found may have been filled since.
   for row in 0..@layout.rows {
-    invariant is_marked_up_to(grid, old grid, @plan, 0, row)
+    invariant is_rechecked_up_to(grid, old grid, @plan, 0, row)
     invariant every contents: List<u8> {
       if io.holds(@file.name, contents) and holes.answers_fit(contents) {
-        cursor.fits(contents) and marks_fit(grid, old grid, contents, @layout)
+        cursor.fits(contents) and rechecks_fit(grid, old grid, contents, @layout)
       }
     }
 
     for column in 0..@layout.columns {
-      invariant is_marked_up_to(grid, old grid, @plan, column, row)
+      invariant is_rechecked_up_to(grid, old grid, @plan, column, row)
       invariant every contents: List<u8> {
         if io.holds(@file.name, contents) and holes.answers_fit(contents) {
-          cursor.fits(contents) and marks_fit(grid, old grid, contents, @layout)
+          cursor.fits(contents) and rechecks_fit(grid, old grid, contents, @layout)
         }
       }
 
@@ -349,7 +349,7 @@ fn ScanFile.mark_skipped(self, edit grid: Grid, next_data: fn(Int) -> Extent?) {
 
 // Whether the grid is as it was surveyed, except that the unplanned empty tiles before this one are
 // now skipped or unfinished.
-spec fn is_marked_up_to(
+spec fn is_rechecked_up_to(
   grid: Grid,
   surveyed: Grid,
   plan: Plan?,
@@ -369,7 +369,7 @@ spec fn is_marked_up_to(
 }
 
 // Whether each tile that has changed since the survey is skipped exactly if it has no stamp.
-spec fn marks_fit(grid: Grid, surveyed: Grid, contents: [u8], layout: Layout) -> Bool {
+spec fn rechecks_fit(grid: Grid, surveyed: Grid, contents: [u8], layout: Layout) -> Bool {
   grid.columns == surveyed.columns and grid.rows == surveyed.rows and every row in 0..grid.rows {
     every column in 0..grid.columns {
       if grid.at(column, row) != surveyed.at(column, row) {
