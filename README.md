@@ -161,15 +161,15 @@ A *look* is one reading of the scan, which finds the state of every tile. A regi
 
 No proof rules out a panic, or running out of memory.
 
-The compiler checks that the watcher's Stet code only reads files, except where `map` saves its map. src/holes.c, which asks where the holes are and for pages to be cached, isn't covered by that or by any proof. It runs inside the program, so the proofs rely on it leaving the program's memory alone.
+The compiler checks that the watcher's Stet code only reads files, except where `map` saves its map. src/probe.c, which asks where the holes are and for pages to be cached, isn't covered by that or by any proof. It runs inside the program, so the proofs rely on it leaving the program's memory alone.
 
 ## What's checked as it runs
 - The header's checksum and the file's length, and after each look, that the path still leads to the same file with the same header.
-- That src/holes.c has opened the same file as the watcher. If it hasn't, every stamp is read, and nothing holds back read-ahead.
+- That src/probe.c has opened the same file as the watcher. If it hasn't, every stamp is read, and nothing holds back read-ahead.
 - Before each save, that the map's file isn't a scan or this run's plan.
 
 ## What's only tested
-- That a look at a sound file succeeds, and that src/holes.c reports only real holes. test/holes.py compares real files that are sparse, reserved or fully written, and also makes `lseek` fail. test/probe.py makes its `open` fail, or lead to another file.
+- That a look at a sound file succeeds, and that src/probe.c reports only real holes. test/holes.py compares real files that are sparse, reserved or fully written, and also makes `lseek` fail. test/probe.py makes its `open` fail, or lead to another file.
 - That a look at large tiles caches less than a tenth of the file, and finds the same whatever is cached. test/cache.py tries tiles from 128 KiB to 8 MiB, in sparse and reserved files that a stitcher has read from. How much is cached is up to the kernel.
 - That watching leaves a real scan as it was. test/read_only.py compares its bytes, allocation and modification time, and checks that a running watcher has it open only for reading.
 - Looking at a file while it's being written: the tiles that one look finds finished were all finished at the same moment. A test tries any three writes or wipes of two tiles' stamps during a look, and test/cameras.py checks each release and withdrawal, as it arrives, against what four cameras have written so far.

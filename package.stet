@@ -12,4 +12,4 @@ limits src/microscope.stet
 
 // This only calls lseek and posix_fadvise on a read-only descriptor. A sandbox would keep the whole
 // program from starting on a kernel that has none, or for a scan in /dev/shm.
-foreign src/holes trusted
+foreign src/probe trusted

@@ -1,26 +1,5 @@
-// Asks the file system where a file's data is, and says which parts will be read. holes.c answers
-// the port, since std has no lseek or posix_fadvise.
-import glue
-import grants
-import io
-
-// The bytes from `start` up to, but not including, `end`.
-pub data Extent { start: Int, end: Int }
-
-// A second, read-only descriptor for the scan file.
-pub foreign type Probe
-
-pub port Holes {
-  // Fails unless the path leads to the file that has this device and inode.
-  Probe.open(file: grants.Readable, device: Int, inode: Int) readonly -> Probe
-    fails glue.LibraryError
-
-  // Returns the first run of data at or after `from`, or none if the rest of the file is a hole.
-  Probe.next_data(self, from: Int) readonly -> Extent? fails glue.LibraryError
-
-  // Asks for just the pages that have these bytes to be cached, and doesn't wait for them.
-  Probe.prefetch(self, at: Int, size: Size) readonly
-}
+// Finds which of a file's bytes are in holes, and so needn't be read.
+import ./probe { Extent, Probe }
 
 // Whether the file has only zeros from `start` up to `end`, or up to its own end if that's sooner.
 pub spec fn are_zeros(contents: [u8], start: Int, end: Int) -> Bool {
@@ -42,11 +21,6 @@ pub spec fn were_truthful(contents: [u8]) -> Bool {
 // Whether all the answers that cursors have been given are truthful.
 pub spec fn answers_fit(contents: [u8]) -> Bool {
   every get_answer(from, _) returned answer { is_truthful(from, answer, contents) }
-}
-
-// Returns none if the file can't be probed. That costs time and cache, but changes no result.
-pub fn open_probe(path: Path, file: io.Stat) -> Probe? {
-  Probe.open(grants.readable(path), file.device, file.inode) catch _ { none }
 }
 
 // Where the file system can't say, everything may be data.

@@ -3,7 +3,7 @@
 part of scan_file
 
 pub fn ScanFile.look(self) -> Grid {
-  claim never uses files except [files.read, holes.Holes]
+  claim never uses files except [files.read, HolesAndCache]
 
   // The cursor is never told of a hole that the file system didn't report.
   claim every contents: List<u8> {

@@ -8,17 +8,18 @@ import system
 import ./completion { Notices }
 import ./feed
 import ./grid { Grid }
-import ./holes
 import ./layout { HeaderProblem, Side }
 import ./map_file { SaveRefused }
 import ./plans { BadPlan, Plan, PlanFile }
+import ./probe { HolesAndCache }
 import ./progress
 import ./regions { Region }
 import ./scan_file { ScanFile, ScanGone }
 import ./watcher { Settings }
 
-// Apart from asking for holes and saving the map, the program only reads files.
-claim never uses files except [files.read, holes.Holes, map_file.save]
+// Apart from asking for holes, advising the page cache and saving the map, the program only reads
+// files.
+claim never uses files except [files.read, HolesAndCache, map_file.save]
 
 // A write that fails may have stopped partway through a line, so nothing is printed after it.
 claim before io.write_stdout(_) { not (io.write_stdout failed _) }
@@ -66,7 +67,7 @@ const default_poll = 2s
 const clear_screen = "\x1b[H\x1b[2J"
 
 fn watch(path: Path, options: WatchOptions) {
-  claim never uses files except [files.read, holes.Holes]
+  claim never uses files except [files.read, HolesAndCache]
 
   // The region rules are given squares of the size that was asked for.
   claim before announce(squares, known, _) {

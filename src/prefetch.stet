@@ -4,8 +4,9 @@
 // batch, which gets a mark of its own. So once a stitcher has left a mark, reading each stamp in
 // turn can pull in the whole file, even under POSIX_FADV_RANDOM. But a batch only marks a page that
 // it brings in, so the chain ends if the stamps' pages are there first.
-import ./holes { Cursor, Extent, Probe }
+import ./holes { Cursor }
 import ./layout { Layout, header_size, stamp_size }
+import ./probe { Extent, Probe }
 
 // Stamps that are closer than this fill much of the file, and read-ahead is the quick way to them.
 const min_slot_size = 64 * 1024

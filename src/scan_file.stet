@@ -5,10 +5,11 @@ part look, look_passes, look_spec
 import file_details
 import io
 import ./grid { Grid }
-import ./holes { Cursor, Extent, Probe }
+import ./holes { Cursor }
 import ./layout { HeaderProblem, Layout, Position, header_size, stamp_size }
 import ./plans { Plan }
 import ./prefetch
+import ./probe { Extent, HolesAndCache, Probe, open_probe }
 import ./stamps { End, Owner, Pass, Tile }
 
 pub type ScanFile {
@@ -30,7 +31,7 @@ pub fn ScanFile.open(path: Path, uses_holes: Bool) -> ScanFile {
   file = file_details.open_regular_file(path)
   layout = read_layout(file)
   needs_probe = uses_holes or prefetch.is_needed(layout)
-  probe = if needs_probe { holes.open_probe(path, file.stat()) } else { none }
+  probe = if needs_probe { open_probe(path, file.stat()) } else { none }
   ScanFile { path, file, probe, uses_holes, layout }
 }
 

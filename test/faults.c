@@ -1,4 +1,4 @@
-// Loaded into the built program, this makes the system calls of src/holes.c go wrong. The rest of
+// Loaded into the built program, this makes the system calls of src/probe.c go wrong. The rest of
 // the program doesn't use these functions. Environment variables choose the faults:
 //   OPEN_ERROR    Opening a file fails with this error number.
 //   OPEN_INSTEAD  This file is opened instead, as if it had taken the other's name for a moment.

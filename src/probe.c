@@ -1,4 +1,4 @@
-// The C side of holes.stet.
+// The C side of probe.stet.
 #include <errno.h>
 #include <fcntl.h>
 #include <stdlib.h>
@@ -11,12 +11,12 @@ struct Probe {
   int descriptor;
 };
 
-static void holes_free_Probe(Probe *self) {
+static void probe_free_Probe(Probe *self) {
   close(self->descriptor);
   free(self);
 }
 
-static StetOutcome holes_Probe_open(Text file, int64_t device, int64_t inode, StetOutcome ok(Probe *result)) {
+static StetOutcome probe_Probe_open(Text file, int64_t device, int64_t inode, StetOutcome ok(Probe *result)) {
   // O_NONBLOCK keeps this from hanging if a named pipe has taken the file's name.
   int descriptor = open(file.data, O_RDONLY | O_CLOEXEC | O_NONBLOCK | O_NOCTTY);
   if (descriptor < 0) return stet_fail("%s", strerror(errno));
@@ -34,7 +34,7 @@ static StetOutcome holes_Probe_open(Text file, int64_t device, int64_t inode, St
   return ok(probe);
 }
 
-static StetOutcome holes_Probe_next_data(Probe *self, int64_t from, StetOutcome ok(ExtentOrNone result)) {
+static StetOutcome probe_Probe_next_data(Probe *self, int64_t from, StetOutcome ok(ExtentOrNone result)) {
   off_t start = lseek(self->descriptor, from, SEEK_DATA);
   if (start < 0 && errno == ENXIO) return ok((ExtentOrNone){.is_some = false});
   if (start < 0) return stet_fail("%s", strerror(errno));
@@ -44,7 +44,7 @@ static StetOutcome holes_Probe_next_data(Probe *self, int64_t from, StetOutcome 
   return ok((ExtentOrNone){.is_some = true, .value = {.start = start, .end = end}});
 }
 
-static void holes_Probe_prefetch(Probe *self, int64_t at, int64_t size) {
+static void probe_Probe_prefetch(Probe *self, int64_t at, int64_t size) {
   // This is only advice, so a failure changes no result.
   (void)posix_fadvise(self->descriptor, at, size, POSIX_FADV_WILLNEED);
 }
