@@ -23,11 +23,12 @@ pub spec fn answers_fit(contents: [u8]) -> Bool {
   every get_answer(from, _) returned answer { is_truthful(from, answer, contents) }
 }
 
+// The answer that reports no holes.
+pub fn all_data(from: Int) -> Extent { Extent { start: from, end: Int.max_value() } }
+
 // Where the file system can't say, everything may be data.
-pub fn next_data(probe: Probe?, from: Int) -> Extent? {
-  everything = Extent { start: from, end: Int.max_value() }
-  opened = probe else return everything
-  opened.next_data(from) catch _ { everything }
+pub fn next_data(probe: Probe, from: Int) -> Extent? {
+  probe.next_data(from) catch _ { all_data(from) }
 }
 
 // The file system's latest answer: a hole, and the run of data that follows it. A hole can be
@@ -40,31 +41,44 @@ pub spec fn Cursor.fits(self, contents: [u8]) -> Bool {
   are_zeros(contents, @hole_start, @data_start)
 }
 
-// Whether all of these bytes are in a hole, and so are zeros. It calls `ask`, which answers as
-// `next_data` does, only if the last answer doesn't cover them.
-pub fn Cursor.is_hole(edit self, at: Int, size: Size, ask: fn(Int) -> Extent?) -> Bool {
-  // Given truthful answers, it only calls zeros a hole, in whatever order it's asked.
+// Makes the cursor's answer cover this offset. It calls `ask`, which answers as `next_data` does,
+// only if the last answer doesn't, and then returns any run of data that was found.
+pub fn Cursor.move_to(edit self, at: Int, ask: fn(Int) -> Extent?) -> Extent? {
+  // Given truthful answers, it only keeps zeros as its hole, in whatever order it's moved.
   claim every contents: List<u8> {
-    if (old self).fits(contents) and answers_fit(contents) {
-      @fits(contents) and (not result or are_zeros(contents, at, at + size))
-    }
+    if (old self).fits(contents) and answers_fit(contents) { @fits(contents) }
   }
 
-  // It finds the hole that a new answer reports, and later finds it without asking again.
+  // It keeps the hole that a new answer reports, and later has it without asking again.
   claim every get_answer(from, _) returned answer {
-    from == at and result == (at + size <= (answer?.start else Int.max_value()))
+    from == at
+      and result == answer
+      and @hole_start == at
+      and @data_start == (answer?.start else Int.max_value())
   }
 
   claim if old @hole_start <= at < old @data_end {
-    get_answer never called and self == old self and result == (at + size <= @data_start)
+    get_answer never called and self == old self and result is none
   }
 
-  if not (@hole_start <= at < @data_end) {
-    found = get_answer(at, ask) else Extent { start: Int.max_value(), end: Int.max_value() }
-    self = Cursor { hole_start: at, data_start: found.start, data_end: found.end }
+  if @hole_start <= at < @data_end { return none }
+
+  answer = get_answer(at, ask)
+  run = answer else Extent { start: Int.max_value(), end: Int.max_value() }
+  self = Cursor { hole_start: at, data_start: run.start, data_end: run.end }
+  answer
+}
+
+// Whether all of these bytes are in the cursor's hole, and so are zeros.
+pub fn Cursor.is_hole(self, at: Int, size: Size) -> Bool {
+  claim every contents: List<u8> {
+    if result and @fits(contents) { are_zeros(contents, at, at + size) }
   }
 
-  at + size <= @data_start
+  // Its hole is never overlooked.
+  claim if @hole_start <= at { result == (at + size <= @data_start) }
+
+  @hole_start <= at and at + size <= @data_start
 }
 
 // Always call `ask` through this, so that claims can name its answers.

@@ -26,12 +26,8 @@ pub fn ScanFile.look(self) -> Grid {
   // Whatever is written meanwhile, a planned tile is never found skipped.
   claim if succeeds { agrees_with_plan(result, @plan) }
 
-  prefetch.all_stamps(@probe, @layout, from => @next_data(from))
-  @look_with(from => {
-    found = @next_data(from)
-    if found is some(run) { prefetch.stamps_after(run, @probe, @layout) }
-    found
-  })
+  @prefetch_stamps()
+  @look_with(from => @next_data(from))
 }
 
 // Takes a look that learns of holes from `next_data`, so that tests can give their own answers.

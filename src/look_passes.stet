@@ -146,7 +146,12 @@ inline fn ScanFile.find_stamp(
     }
   }
 
-  if cursor.is_hole(@stamp_offset(tile, end), stamp_size, next_data) { return none }
+  at = @stamp_offset(tile, end)
+  if cursor.is_hole(at, stamp_size) { return none }  // This is just a shortcut, for a long hole.
+
+  // A new run of data is about to be read, so read-ahead has to be kept from running on past it.
+  if cursor.move_to(at, next_data) is some(new_run) { @prefetch_after(new_run) }
+  if cursor.is_hole(at, stamp_size) { return none }
   @read_stamp(tile, end)
 }
 

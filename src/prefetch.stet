@@ -21,26 +21,23 @@ fn pair_offset(layout: Layout, index: Int) -> Int {
 }
 
 // Asks for every stamp that isn't in a hole. Call this before any is read.
-pub fn all_stamps(probe: Probe?, layout: Layout, next_data: fn(Int) -> Extent?) {
-  opened = probe else return
-  if not is_needed(layout) { return }
-
+pub fn all_stamps(probe: Probe, layout: Layout, next_data: fn(Int) -> Extent?) {
   var cursor = Cursor.new()
   for index in 0..=layout.columns * layout.rows {
     at = pair_offset(layout, index)
-    if not cursor.is_hole(at, pair_size, next_data) { opened.prefetch(at, pair_size) }
+    _ = cursor.move_to(at, next_data)
+    if not cursor.is_hole(at, pair_size) { probe.prefetch(at, pair_size) }
   }
 }
 
 // Reserved space counts as data once it's cached, so a batch that lands just after a run would lead
 // the look on to its mark. A stitcher can add a run at any time, so call this as each is found.
-pub fn stamps_after(run: Extent, probe: Probe?, layout: Layout) {
-  opened = probe else return
-  if not is_needed(layout) or run.end >= layout.file_size() { return }
+pub fn stamps_after(probe: Probe, layout: Layout, run: Extent) {
+  if run.end >= layout.file_size() { return }
 
   // The mark would be on the batch's first page, which may be as large as its offset is aligned.
   // Fetching any more would have each look read further into the reserved space.
   largest_page = run.end & -run.end
   at = pair_offset(layout, (run.end - pair_offset(layout, 0)).ceil_div(layout.slot_size()))
-  if at - run.end < largest_page { opened.prefetch(at, pair_size) }
+  if at - run.end < largest_page { probe.prefetch(at, pair_size) }
 }

@@ -3,6 +3,7 @@
 part look, look_passes, look_spec
 
 import file_details
+import hint
 import io
 import ./grid { Grid }
 import ./holes { Cursor }
@@ -15,8 +16,9 @@ import ./stamps { End, Owner, Pass, Tile }
 pub type ScanFile {
   pub readonly path: Path,
   file: io.File,
-  probe: Probe?,
+  probe: Probe?,  // This is none if it couldn't be opened, or if neither of the next two needs it.
   uses_holes: Bool,
+  prefetches: Bool,
   pub readonly layout: Layout,
   plan: Plan? = none,
 }
@@ -30,9 +32,9 @@ pub data ScanGone {}
 pub fn ScanFile.open(path: Path, uses_holes: Bool) -> ScanFile {
   file = file_details.open_regular_file(path)
   layout = read_layout(file)
-  needs_probe = uses_holes or prefetch.is_needed(layout)
-  probe = if needs_probe { open_probe(path, file.stat()) } else { none }
-  ScanFile { path, file, probe, uses_holes, layout }
+  prefetches = prefetch.is_needed(layout)
+  probe = if uses_holes or prefetches { open_probe(path, file.stat()) } else { none }
+  ScanFile { path, file, probe, uses_holes, prefetches, layout }
 }
 
 // From now on, looks find the unplanned tiles that have no stamp skipped.
@@ -55,12 +57,24 @@ fn read_layout(file: io.File) -> Layout {
   Layout.parse(header[..size], file.size())
 }
 
-fn ScanFile.next_data(self, from: Int) -> Extent? {
-  if @uses_holes { holes.next_data(@probe, from) } else { holes.next_data(none, from) }
-}
-
 fn ScanFile.is_still_there(self) -> Bool {
   named = io.stat(@path) else return false
   layout = read_layout(@file) catch HeaderProblem(_) { return false }
   named.is_same_file(@file.stat()) and layout == @layout
+}
+
+fn ScanFile.next_data(self, from: Int) -> Extent? {
+  if @uses_holes and @probe is some(probe) { return holes.next_data(probe, from) }
+  holes.all_data(from)
+}
+
+fn ScanFile.prefetch_stamps(self) {
+  if @prefetches and @probe is some(probe) {
+    prefetch.all_stamps(probe, @layout, from => @next_data(from))
+  }
+}
+
+fn ScanFile.prefetch_after(self, run: Extent) {
+  hint.no_inline()  // This is seldom called, and would crowd the loops over the tiles.
+  if @prefetches and @probe is some(probe) { prefetch.stamps_after(probe, @layout, run) }
 }
