@@ -69,10 +69,18 @@ pub fn Layout.slot_size(self) -> Int { Int(@pixel_bytes) + 2 * stamp_size }
 // A header can describe a file that's too long for an Int.
 pub fn Layout.file_size(self) -> i128 { i128(@columns * @rows) * @slot_size() + header_size }
 
+// Slots are numbered from 0, row by row. The number after the last gives the end of the slots.
+pub fn Layout.slot_offset(self, number: Int) -> Int { header_size + number * @slot_size() }
+
+// The number of the first slot that starts at or after this offset.
+pub fn Layout.first_slot_from(self, offset: Int) -> Int {
+  (offset - header_size).ceil_div(@slot_size())
+}
+
 pub fn Layout.opening_offset(self, tile: Position) -> Int {
   require tile.column < @columns and tile.row < @rows
 
-  header_size + (tile.row * @columns + tile.column) * @slot_size()
+  @slot_offset(tile.row * @columns + tile.column)
 }
 
 pub fn Layout.closing_offset(self, tile: Position) -> Int {

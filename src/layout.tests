@@ -24,6 +24,14 @@ test "slots follow the header row by row, and fill the file" {
   expect Layout.parse(small.header(), 867) fails :not_full_size
 }
 
+test "the first slot from an offset is the one that starts there, or else the next" {
+  slot = each(0..=6)
+  start = 28 + 140 * slot
+  expect small.slot_offset(slot) == start
+  expect small.first_slot_from(start - 1) == slot and small.first_slot_from(start) == slot
+  expect small.first_slot_from(start + 1) == slot + 1
+}
+
 test "a missing or partly written header isn't taken for another kind of file" {
   expect Layout.parse([], 0) fails :unwritten
   expect Layout.parse([0; 28], 868) fails :unwritten
