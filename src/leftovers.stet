@@ -15,9 +15,9 @@ const lock_offset = 1 << 62
 // A longer name is cut short in its hidden files' names.
 const max_stem_size = 222
 
-// Removes what it can of the leftovers from saves to `path`, except any file that must stay. Those
-// are returned locked, so that a save passes over their names for as long as they're held.
-pub fn clear(path: Path, must_stay: fn(Path) -> Bool fails io.Error) -> List<OpenFile> {
+// Removes what it can of the leftovers from saves to `path`, but locks any file that must stay. It
+// returns those locks, and a save passes over the files' names only for as long as they're held.
+pub fn remove_or_lock(path: Path, must_stay: fn(Path) -> Bool fails io.Error) -> List<OpenFile> {
   target = file_details.resolve_link(path) catch io.Error(_) { return [] }
   name = target.name() else return []
   folder: Path = target.parent() else "."
@@ -27,17 +27,17 @@ pub fn clear(path: Path, must_stay: fn(Path) -> Bool fails io.Error) -> List<Ope
   :ok(parent) = FileInfo.open_parent(target, :manage) else return []
 
   prefix = hidden_prefix(name.bytes)
-  var held = List<OpenFile>()
+  var locks = List<OpenFile>()
   for neighbor in neighbors {
     hidden = system.raw_name_bytes(neighbor)
     if not is_hidden_name(hidden, prefix) { continue }
 
     file = lock_if_idle(parent, hidden) else continue
     stays = must_stay("{folder}/{neighbor}") catch io.Error(_) { true }
-    if stays { held.push(file) } else { remove_if_unused(parent, hidden, file) }
+    if stays { locks.push(file) } else { remove_if_unused(parent, hidden, file) }
   }
 
-  held
+  locks
 }
 
 // For wall.txt, this is .wall.txt.5428815f47e15873.

@@ -31,8 +31,9 @@ pub fn save(path: Path, picture: Str, scan: ScanFile, plan: PlanFile?) {
       and (plan is none or PlanFile.is_at(_, target) returned false)
   }
 
-  // This comes first, since the save may need the space.
-  _held = leftovers.clear(path, hidden => find_refusal(hidden, scan, plan) is not none)
+  // This comes first, since the save may need the space. The locks have to last until the save
+  // ends, or it would take a spared file for a killed save's, and clear it to reuse its name.
+  _locks = leftovers.remove_or_lock(path, hidden => find_refusal(hidden, scan, plan) is not none)
 
   refusal = find_refusal(path, scan, plan) catch e { fail io.error(path, e.reason) }
   if refusal is some(reason) { fail SaveRefused { path, reason } }
