@@ -1,13 +1,15 @@
 // These clear up through a whole save, and leave their leftovers by std's own saves.
 import system { Disks, FakeDisk }
 import ./map_file { sample_scan }
-import ./plans { PlanFile }
+import ./plans { Plan }
 import ./samples { file_of }
 
 with Fs, Disk, Disks, FileInfo, FileControl = FakeDisk.new()
 
 fn save_map(path: Path, plan: Path? = none) {
-  map_file.save(path, "a map", sample_scan(), plan.map(named => PlanFile.open(named)))
+  var scan = sample_scan()
+  if plan is some(named) { scan.set_plan(Plan.read_and_hold(named)) }
+  map_file.save(path, "a map", scan.inputs())
 }
 
 // A save that has made its hidden file. Dropping it leaves that file as a kill would.

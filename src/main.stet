@@ -10,7 +10,7 @@ import ./feed
 import ./grid { Grid }
 import ./layout { HeaderProblem, Side }
 import ./map_file { SaveRefused }
-import ./plans { BadPlan, Plan, PlanFile }
+import ./plans { BadPlan, Plan }
 import ./probe { HolesAndCache }
 import ./progress
 import ./regions { Region }
@@ -124,7 +124,7 @@ fn watch(path: Path, options: WatchOptions) {
     poll: options.poll,
   }
 
-  scan = open_scan(path, options.plan, settings)
+  scan = open_scan(path, options.plan, settings, holds_plan: false)
   print(feed.first_line(scan.layout))
 
   all_regions = regions.partition(scan.layout.columns, scan.layout.rows, options.region)
@@ -152,7 +152,7 @@ fn show_map(path: Path, options: MapOptions) {
   claim if options.save is none { map_file.save never called }
 
   // All that's saved is the latest look's map, in the file that was asked for.
-  claim before map_file.save(target, saved, _, _) {
+  claim before map_file.save(target, saved, _) {
     options.save is some(file)
       and identical(target, file.path())
       and last ScanFile.look returned found
@@ -163,7 +163,7 @@ fn show_map(path: Path, options: MapOptions) {
   claim never uses Stdout except [io.write_stdout]
   claim before io.write_stdout(text) {
     options.save is none
-      or (last map_file.save(_, saved, _, _) returned _
+      or (last map_file.save(_, saved, _) returned _
         and (text == saved or text == "\n{saved}" or text == "{clear_screen}{saved}"))
   }
 
@@ -175,20 +175,14 @@ fn show_map(path: Path, options: MapOptions) {
     poll: options.poll,
   }
 
-  plan = if options.save is not none and options.plan is some(file) {
-    PlanFile.open(file.path())
-  } else {
-    none
-  }
-
-  scan = open_scan(path, options.plan, settings)
+  scan = open_scan(path, options.plan, settings, holds_plan: options.save is not none)
   redraws = options.follow and Terminal.is_terminal(:output)
   var shown = ""
   watcher.each_look(scan, settings, grid => {
     picture = progress.draw(grid, has_plan: options.plan is not none)
     is_new = picture != shown
     if options.save is some(file) and (is_new or map_file.is_blank(file.path())) {
-      map_file.save(file.path(), picture, scan, plan)
+      map_file.save(file.path(), picture, scan.inputs())
     }
 
     if not is_new { return }
@@ -199,11 +193,12 @@ fn show_map(path: Path, options: MapOptions) {
   })
 }
 
-fn open_scan(path: Path, plan_file: cli.File?, settings: Settings) -> ScanFile {
+// A run that saves has to hold its plan open, to be sure of never saving over it.
+fn open_scan(path: Path, plan_file: cli.File?, settings: Settings, holds_plan: Bool) -> ScanFile {
   named = plan_file else return watcher.open(path, settings)
 
   // This comes first, so that a bad plan is refused without waiting for the scan.
-  plan = Plan.read(named.path())
+  plan = if holds_plan { Plan.read_and_hold(named.path()) } else { Plan.read(named.path()) }
   var scan = watcher.open(path, settings)
   scan.set_plan(plan)
   scan

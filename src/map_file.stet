@@ -3,10 +3,9 @@ import file_changes
 import file_details
 import io
 import system
+import ./inputs { Input, Inputs }
 import ./layout { magic }
 import ./leftovers
-import ./plans { PlanFile }
-import ./scan_file { ScanFile }
 
 pub data SaveRefused { path: Path, reason: Refusal }
 
@@ -24,18 +23,18 @@ pub fn SaveRefused.message(self) -> Text {
 }
 
 // Replaces the file in one step. If this fails, the failure names the file, which is as it was.
-pub fn save(path: Path, picture: Str, scan: ScanFile, plan: PlanFile?) {
+pub fn save(path: Path, picture: Str, spared: Inputs) {
   claim before file_changes.save_by_writer(target, _, _) {
-    ScanFile.is_at(_, target) returned false
+    Input.is_at(spared.scan, target) returned false
       and leads_to_scan(target) returned false
-      and (plan is none or PlanFile.is_at(_, target) returned false)
+      and (if spared.plan is some(plan) { Input.is_at(plan, target) returned false })
   }
 
   // This comes first, since the save may need the space. The locks have to last until the save
   // ends, or it would take a spared file for a killed save's, and clear it to reuse its name.
-  _locks = leftovers.remove_or_lock(path, hidden => find_refusal(hidden, scan, plan) is not none)
+  _locks = leftovers.remove_or_lock(path, hidden => find_refusal(hidden, spared) is not none)
 
-  refusal = find_refusal(path, scan, plan) catch e { fail io.error(path, e.reason) }
+  refusal = find_refusal(path, spared) catch e { fail io.error(path, e.reason) }
   if refusal is some(reason) { fail SaveRefused { path, reason } }
 
   // io.save won't do. It writes straight to a device, and it syncs the folder after its rename, so
@@ -55,9 +54,9 @@ pub fn is_blank(path: Path) -> Bool {
 }
 
 // Says why the file has to be left as it is, if it does.
-fn find_refusal(path: Path, scan: ScanFile, plan: PlanFile?) -> Refusal? {
-  if scan.is_at(path) { return :this_scan }
-  if plan is some(file) and file.is_at(path) { return :plan }
+fn find_refusal(path: Path, spared: Inputs) -> Refusal? {
+  if spared.scan.is_at(path) { return :this_scan }
+  if spared.plan is some(plan) and plan.is_at(path) { return :plan }
 
   is_scan = leads_to_scan(path) catch e { return :unreadable(e.reason) }
   if is_scan { :other_scan } else { none }

@@ -1,6 +1,7 @@
 import io
 import system { Disks, FakeDisk }
 import ./samples { file_of }
+import ./scan_file { ScanFile }
 
 with Fs, Disk, Disks, FileInfo, FileControl = FakeDisk.new()
 
@@ -15,18 +16,18 @@ test "if a new scan takes the name just after a look, neither scan is saved over
   io.rename("scan", "moved")
   io.save("scan", file_of("o"))
 
-  expect save("scan", "a map", scan, plan: none) fails SaveRefused { reason: :this_scan, .. }
-  expect save("moved", "a map", scan, plan: none) fails SaveRefused { reason: :this_scan, .. }
+  expect save("scan", "a map", scan.inputs()) fails SaveRefused { reason: :this_scan, .. }
+  expect save("moved", "a map", scan.inputs()) fails SaveRefused { reason: :this_scan, .. }
   expect io.read("moved") == file_of("1") and io.read("scan") == file_of("o")
 }
 
 test "whichever disk call fails, a save replaces the file or else names it and leaves it alone" {
   scan = sample_scan()
-  save("wall.txt", "old map", scan, plan: none)
+  save("wall.txt", "old map", scan.inputs())
 
   good_calls = each(0..=40)
   Fs.failing_calls = [good_calls]
-  save("wall.txt", "new map", scan, plan: none) catch e {
+  save("wall.txt", "new map", scan.inputs()) catch e {
     message = match e {
       io.Error(error) => error.unquoted()
       SaveRefused(refused) => refused.message()
@@ -47,7 +48,7 @@ test "a power cut during or after a save leaves a whole map" {
   io.save("wall.txt", "old map")
 
   Disk.power_loss_after = each(0..10)
-  save("wall.txt", "a longer new map", scan, plan: none) catch io.Error(_) {}
+  save("wall.txt", "a longer new map", scan.inputs()) catch io.Error(_) {}
   Disk.restart(each(0..10))
   expect io.read_text("wall.txt") is "old map" | "a longer new map"
 }

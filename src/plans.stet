@@ -1,5 +1,6 @@
 // A plan says which tiles the stage will visit. README.md describes its file.
 import io
+import ./inputs { Input }
 import ./layout { Layout }
 
 const marks = ascii_set("#.")
@@ -7,6 +8,7 @@ const marks_and_endings = ascii_set("#.\r\n")
 
 pub type Plan {
   path: Path,
+  file: io.File? = none,
   pub readonly columns: Size,
   pub readonly rows: Size,
   lines: List<List<u8>>,
@@ -45,24 +47,18 @@ pub fn Plan.read(path: Path) -> Plan {
   Plan.parse(path, text)
 }
 
-// Remembers which file a plan comes from, even if it's renamed. The file is kept open, since the
-// inode of one that's removed and closed may be given to another.
-pub type PlanFile { path: Path, file: io.File? }
-
-pub fn PlanFile.open(path: Path) -> PlanFile {
+// Also keeps the file open, so that it can still be recognized if it's renamed.
+pub fn Plan.read_and_hold(path: Path) -> Plan {
   // A pipe isn't kept open, as its writer would notice.
-  if io.stat(path)?.kind != :file { return PlanFile { path, file: none } }
-  PlanFile { path, file: io.open(path) }
+  if io.stat(path)?.kind != :file { return Plan.read(path) }
+
+  file = io.open(path)
+  var plan = Plan.read(path)
+  plan.file = file
+  plan
 }
 
-// Whether the path leads to this file, or to one that has taken its name, as an editor's save does.
-pub fn PlanFile.is_at(self, path: Path) -> Bool {
-  named = io.stat(path) else return false
-  if @file is some(file) and named.is_same_file(file.stat()) { return true }
-
-  // The plan has been read, so the run goes on even if its folder is out of reach by now.
-  io.is_same_file(path, @path) catch io.Error(_) { false }
-}
+pub fn Plan.input(self) -> Input { Input { role: :plan, path: @path, file: @file } }
 
 spec fn is_sound(lines: [List<u8>]) -> Bool {
   lines.any(line => line.has('#')) and every line in lines {

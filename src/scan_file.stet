@@ -7,6 +7,7 @@ import hint
 import io
 import ./grid { Grid }
 import ./holes { Cursor }
+import ./inputs { Input, Inputs }
 import ./layout { HeaderProblem, Layout, Position, header_size, stamp_size }
 import ./plans { Plan }
 import ./prefetch
@@ -45,10 +46,8 @@ pub fn ScanFile.set_plan(edit self, take plan: Plan) {
   @plan = plan
 }
 
-// Whether the path leads to this scan, or to a file that has taken its name since the last look.
-pub fn ScanFile.is_at(self, path: Path) -> Bool {
-  named = io.stat(path) else return false
-  named.is_same_file(@file.stat()) or io.is_same_file(path, @path)
+pub fn ScanFile.inputs(self) -> Inputs {
+  Inputs { scan: Input { role: :scan, path: @path, file: @file }, plan: @plan?.input() }
 }
 
 fn read_layout(file: io.File) -> Layout {
