@@ -1,50 +1,49 @@
 # Tiles
-A microscope creates its scan file at full size, and fills in tiles wherever its stage travels. `tiles` watches that file on Linux, finds the finished tiles, and tells a stitcher which regions it may work on.
+A microscope creates its scan file at full size, and fills in tiles wherever its stage travels, so the file's length says nothing about progress. `tiles` is a Linux program that watches that file and finds the finished tiles. It tells a stitcher which regions it may work on while the scan goes on, and it draws a progress map for the people in the lab.
+
+The rules for finding finished tiles and for releasing and withdrawing regions are proved. Reading a file while it's being written, noticing changes and replacing a saved map safely are only tested. The last three sections say just where that line falls.
 
 ## Trying it
-Building needs a C compiler. Keep tiles.foreign in the same folder as the program.
+You need Stet and a C compiler. From the top of the project, build `tiles` and a stand-in microscope:
 
     stet build -o tmp/tiles
     stet build src/microscope.stet
 
-The second program is a stand-in microscope, which takes about ten seconds. Ctrl-C stops the watcher.
+Have the microscope make a small scan, which takes about a second, and then ask which regions are ready:
 
-    tmp/microscope tmp/demo.scan &
-    tmp/tiles watch tmp/demo.scan
+    tmp/microscope tmp/demo.scan --columns 8 --rows 3 --rescans 0
+    tmp/tiles watch tmp/demo.scan --until-done
 
-`watch` prints lines like these. Columns and rows count from 0, and a range includes both ends.
+That prints these lines, with the scan's random id in place of ID:
 
-    scan id=10926052314054059537 columns=24 rows=12
-    release columns=8-11 rows=4-7 version=36
-    withdraw columns=8-11 rows=4-7
-    release columns=8-11 rows=4-7 version=37
+    scan id=ID columns=8 rows=3
+    release columns=0-3 rows=0-2 version=15
+    release columns=4-7 rows=0-2 version=15
+    done finished=24 skipped=0
 
-- A region is **released** when its own tiles are finished, and so are all that touch it.
-- It's **withdrawn** when any of those tiles is rescanned, and released again when they're all finished. A rescan can begin at any moment, so a stitcher has to drop its work on a region that's withdrawn.
+`tmp/tiles map tmp/demo.scan` draws the progress map of the same scan:
+
+    ########
+    ########
+    ########
+
+    . 0 empty   o 0 unfinished   # 24 complete   R 0 rescanned
+
+The microscope never overwrites a file, so remove tmp/demo.scan before you try this again. If you move `tiles`, keep tiles.foreign in the same folder.
+
+## Feeding a stitcher
+The main job is to watch a scan while it's being written. Start `watch` before or after the microscope, and have the stitcher read its standard output. This scan takes about ten seconds, and ends by rescanning three tiles. The watcher runs until you press Ctrl-C.
+
+    tmp/microscope tmp/live.scan &
+    tmp/tiles watch tmp/live.scan
+
+Each time that the file changes, the watcher takes a *look*, which is one reading of the scan that finds the state of every tile. It then prints a line for each region that's released or withdrawn. A region is a square of tiles. Its columns and rows count from 0, and each range includes both ends.
+
+- A region *uses* its own tiles and all that touch it. It's **released** when those are finished, by a line such as `release columns=0-3 rows=0-2 version=15`.
+- It's **withdrawn** when any of those tiles is rescanned, by a line such as `withdraw columns=0-3 rows=0-2`, and released again when they're all finished. A rescan can begin at any moment, so a stitcher has to drop its work on a region that's withdrawn.
 - Its **version** rises with each such rescan.
 - A watcher that's restarted releases the ready regions again, with the same versions if nothing has changed. It doesn't know what the last one released, so a stitcher has to treat each `scan` line as withdrawing everything.
 - If output fails, nothing more is printed, not even withdrawals. The last line may be cut short, so a stitcher has to ignore a line that has no newline.
-
-`tmp/tiles map tmp/demo.scan` draws the progress map, which for a smaller scan looks like this:
-
-    ######o.....
-    ##R###...###
-    ######...###
-
-    . 11 empty   o 1 unfinished   # 23 complete   R 1 rescanned
-
-| Option | Command | What it does |
-|-|-|-|
-| `--region 4` | watch | Sets the width and height of a region, in tiles |
-| `--plan FILE` | both | Says which tiles the stage will visit, as below |
-| `--once` | watch | Looks once, and exits |
-| `--until-done` | watch | Exits with 0 after the first `done`, withdrawing nothing. Without a plan, every tile counts as planned. It can't be used with `--once` |
-| `--follow` | map | Draws the map again whenever it changes |
-| `--save FILE` | map | Also keeps the map in FILE, as below |
-| `--poll 2s` | both | Sets the longest wait between looks, since writes through a mapping or from another machine send no change event |
-| `--no-holes` | both | Reads every stamp, as on a file system that can't report holes |
-
-The exit code is 1 if the scan can't be read or is lost, the plan is refused, the map can't be saved, or output fails, and 2 for a wrong command line.
 
 ## Following a plan
 The stage skips bare glass. A plan has a line for each row and a character for each tile: `#` if the stage will visit it, and `.` if not. Lines end in LF or CRLF, and the last needs no ending. Here's a planned scan from start to end:
@@ -53,9 +52,9 @@ The stage skips bare glass. A plan has a line for each row and a character for e
     tmp/microscope tmp/oval.scan --columns 8 --rows 3 --rescans 0 --plan tmp/oval.plan &
     tmp/tiles watch tmp/oval.scan --plan tmp/oval.plan --until-done
 
-The watcher prints this and exits. The id and the order of the releases vary.
+The watcher prints these lines and exits. The two releases may come in either order.
 
-    scan id=84907350572349571 columns=8 rows=3
+    scan id=ID columns=8 rows=3
     release columns=4-7 rows=0-2 version=10 skipped=6:0,7:0,7:1,6:2,7:2
     release columns=0-3 rows=0-2 version=10 skipped=0:0,1:0,0:1,0:2,1:2
     done finished=14 skipped=10
@@ -68,9 +67,9 @@ The watcher prints this and exits. The id and the order of the releases vary.
 
     . 0 empty   o 0 unfinished   # 14 complete   R 0 rescanned   - 10 skipped
 
-- A tile is **skipped** while it's both unplanned and empty. An unplanned tile that has a stamp counts like any other, since operators add tiles by hand.
+- A tile is **skipped** while it's both unplanned and empty. An unplanned tile that has been begun counts like any other, since operators add tiles by hand.
 - A region is released when every tile that it uses is finished or skipped, and at least one of its own is finished. A tile that starts or stops being skipped withdraws the regions that use it.
-- Skipped tiles add nothing to the version. Their slots may hold leftovers, so `skipped=` lists those that the region uses, as column:row, row by row.
+- Skipped tiles add nothing to the version. Their places in the file may hold leftovers, so `skipped=` lists those that the region uses, as column:row, row by row.
 - A look that finds every tile finished or skipped ends with **`done`**, which isn't repeated while nothing changes. A rescan or an added tile may still follow, which `--until-done` doesn't wait for.
 - The next look that finds any tile changed begins with **`resumed`**, and may itself end with `done`. Losing a scan that's done also prints `resumed` before the withdrawals. Neither line is printed without `--plan` or `--until-done`.
 
@@ -79,9 +78,11 @@ The plan is read once, before any wait for the scan. It's refused if it can't be
 ## Keeping the map in a file
 For a display that rereads a text file, run:
 
-    tmp/tiles map tmp/demo.scan --follow --save tmp/wall.txt
+    tmp/tiles map tmp/live.scan --follow --save tmp/wall.txt > /dev/null
 
 This creates or replaces tmp/wall.txt, which then holds just what plain `map` prints, with no screen codes. Standard output is the same as without `--save`, and each map is saved before it's printed. With `--follow`, that's after the first look, and then whenever the map changes.
+
+`map --follow --save` stops saving while its output goes unread, and the display then freezes with no warning. If nobody reads the output, send it to /dev/null, as above.
 
 - A display that opens the file and reads it gets one whole map, even if `map` is killed. It has to open the file again each time, since each map is a new file that takes the old one's name and permissions.
 - `map` needs to be able to write in the file's folder. A power cut may undo the latest saves.
@@ -92,19 +93,34 @@ This creates or replaces tmp/wall.txt, which then holds just what plain `map` pr
 - Before every save, the file is refused in that way if it's a scan, through any link. That's the one being read, or any file whose first eight bytes are `TILESCN1`. So is a file that can't be read to tell, and this run's plan, under any name or through any link. Any other file is replaced, even a copy of the plan.
 
 ## Limits
+The microscope writes a *stamp* before and after each tile's pixels, with the number of the *pass*, which rises with each rescan. The watcher goes by those stamps, and never reads the pixels. A tile is *wiped* if its stamps are erased.
+
+- **A copy of a live scan isn't safe to watch,** since it can hold a torn tile between matching stamps. Watch the file that the microscope writes, or a copy that was begun after it stopped writing.
 - Stamps vouch for pixels only if the microscope's writes become visible in order, which a power cut can break.
-- A microscope mustn't reuse a tile's pass number, even after a wipe, or the rescan may go unseen.
-- `--save` doesn't recognize another scan before it has its first eight bytes, nor any scan that's moved to the map's file during a save. Either would be replaced.
-- After a wipe, a version can fall or repeat, so stitchers go by the withdrawals.
+- A microscope mustn't reuse a tile's pass number, even after a wipe. The rescan may go unseen, and the stitcher would then keep its work on the old pixels.
+- If a tile is wiped during a look, that look can print a release or a `done` that was never true. `--until-done` can then exit with 0 while a planned tile is unfinished.
+- After a wipe, a version can fall or repeat, so a stitcher has to go by the withdrawals.
+- `--save` doesn't recognize another scan before it has its first eight bytes, nor any scan that's moved to the map's file during a save. Either would be replaced, and so destroyed.
+- If tiles take less than 64 KiB each, a look may pull the whole scan into the page cache.
 - Only the header (65,535 by 65,535 tiles) and memory limit a scan's size. At its peak, `watch` needs about 18 bytes for each tile, even an empty one, and 1 more with a plan. That's nearly 2 GB for 10,000 by 10,000. Smaller regions cost more, up to about 130 bytes a tile with `--region 1`, and so does listing skipped tiles, at about 20 bytes each. `map` needs about 8 bytes a tile.
 - If memory runs out, the program says so and exits with 102, unless the kernel kills it first. Either way, nothing is withdrawn.
 
-## How it looks
-A change event (inotify) says when to look, and the holes (`SEEK_DATA`) say which stamps needn't be read. The stamps alone decide a tile's state. An event doesn't say what changed, and a rescan fills no hole, so each look reads the stamps of every tile that has been written. It then checks the finished and skipped tiles again, so that each release and `done` was true at some one moment, unless stamps were wiped during that look.
+## Options and exit codes
+| Option | Command | What it does |
+|-|-|-|
+| `--region 4` | watch | It sets the width and height of a region, in tiles. The default is 4. |
+| `--plan FILE` | both | It names the plan, which says which tiles the stage will visit. |
+| `--once` | watch | The watcher looks once, and exits. |
+| `--until-done` | watch | The watcher exits with 0 after the first `done`, withdrawing nothing. Without a plan, every tile counts as planned. This can't be used with `--once`. |
+| `--follow` | map | The map is drawn again whenever it changes. |
+| `--save FILE` | map | The map is also kept in FILE. |
+| `--poll 2s` | both | It sets the longest wait between looks, since writes through a mapping or from another machine send no change event. The default is 2 seconds. |
+| `--no-holes` | both | Every tile is read, as on a file system that can't report holes. |
 
-If tiles take 64 KiB or more, a look first asks for just the pages that its stamps are on (`posix_fadvise`). Otherwise the kernel's read-ahead, once a stitcher has started it, could follow the look through the whole file and fill the page cache. Smaller tiles are left to read-ahead, which is faster for them, so a look may cache all of those.
+The exit code is 1 if the scan can't be read or is lost, the plan is refused, the map can't be saved, or output fails, and 2 for a wrong command line.
 
-With the stamps in the page cache, a look at a million tiles took 0.03 s when all were holes, and 2 s when all were finished. With `--no-holes` the empty scan took 3 to 5 s.
+## What it may read and write
+`tiles` is allowed to read anywhere, because a save lists its file's folder. It may write only the file that `--save` names, and that file's hidden files. package.stet sets these limits.
 
 ## The scan file
 Numbers are unsigned and little-endian, and nothing is padded. The header is followed by one slot for each tile, row by row. A slot is an opening stamp, the pixels and a closing stamp.
@@ -125,8 +141,15 @@ A microscope gives each scan a new id. For each tile it writes the opening stamp
 
 Complete and rescanned tiles are *finished*.
 
+## How a look works
+A change event (inotify) says when to look, and the holes (`SEEK_DATA`) say which stamps needn't be read. The stamps alone decide a tile's state. An event doesn't say what changed, and a rescan fills no hole, so each look reads the stamps of every tile that has been written. It then checks the finished and skipped tiles again, so that each release and `done` was true at some one moment, unless stamps were wiped during that look.
+
+If tiles take 64 KiB or more, a look first asks for just the pages that its stamps are on (`posix_fadvise`). Otherwise the kernel's read-ahead, once a stitcher has started it, could follow the look through the whole file and fill the page cache. Smaller tiles are left to read-ahead, which is faster for them, so a look may cache all of those.
+
+With the stamps in the page cache, a look at a million tiles took 0.03 s when all were holes, and 2 s when all were finished. With `--no-holes` the empty scan took 3 to 5 s.
+
 ## What's proved
-A *look* is one reading of the scan, which finds the state of every tile. A region *uses* its own tiles and those that touch it.
+The compiler proves these rules for every input. `stet prove` checks them.
 
 **Plans.** These start from the bytes that were read.
 - A plan is accepted exactly if it has only `#` and `.`, lines of one length and at least one `#`. It then visits just the tiles that are a `#`.
@@ -164,20 +187,23 @@ No proof rules out a panic, or running out of memory.
 The compiler checks that the watcher's Stet code only reads files, except where `map` saves its map. src/probe.c, which asks where the holes are and for pages to be cached, isn't covered by that or by any proof. It runs inside the program, so the proofs rely on it leaving the program's memory alone.
 
 ## What's checked as it runs
-- The header's checksum and the file's length, and after each look, that the path still leads to the same file with the same header.
-- That src/probe.c has opened the same file as the watcher. If it hasn't, every stamp is read, and nothing holds back read-ahead.
-- Before each save, that the map's file isn't a scan or this run's plan.
+- The program checks the header's checksum and the file's length. After each look, it checks that the path still leads to the same file with the same header.
+- It checks that src/probe.c has opened the same file as the watcher. If it hasn't, every stamp is read, and nothing holds back read-ahead.
+- Before each save, it checks that the map's file isn't a scan or this run's plan.
 
 ## What's only tested
-- That a look at a sound file succeeds, and that src/probe.c reports only real holes. test/holes.py compares real files that are sparse, reserved or fully written, and also makes `lseek` fail. test/probe.py makes its `open` fail, or lead to another file.
-- That a look at large tiles caches less than a tenth of the file, and finds the same whatever is cached. test/cache.py tries tiles from 128 KiB to 8 MiB, in sparse and reserved files that a stitcher has read from. How much is cached is up to the kernel.
-- That watching leaves a real scan as it was. test/read_only.py compares its bytes, allocation and modification time, and checks that a running watcher has it open only for reading.
-- Looking at a file while it's being written: the tiles that one look finds finished were all finished at the same moment. A test tries any three writes or wipes of two tiles' stamps during a look, and test/cameras.py checks each release and withdrawal, as it arrives, against what four cameras have written so far.
-- That each release and `done` was true at some one moment, skipped tiles included. A test tries any four writes to a planned and an unplanned tile during a look, and test/cameras.py checks a planned scan while tiles are added to it.
-- Reading the plan's file and handing it to the looks, the line or sizes that a refusal gives, the order of `skipped=`, the numbers after `done`, and the stand-in microscope.
-- That change events and polling notice every change, and that a look fails when the scan is lost. test/live.py uses real events.
-- That a save replaces the file whole, or else fails and leaves it as it was, and that `--follow` saves just when the map changes or the file is missing or empty. Tests try a kill, a power cut and a failing disk at each step of a save, and two saves at once. test/display.py reads a real file while `map` replaces it and is killed.
-- That a save removes what killed saves of its file left, and nothing else. A test draws up to twelve saves at once, each killed or still under way, and test/leftovers.py pauses and kills real ones.
-- Reading the command line and the header, the exit codes, the letters that mark a stamp, the printed lines and the map. A test makes output fail at each byte of a short feed.
+No proof covers the rest. `stet test --scripts` runs its tests.
 
-No test uses a network file system.
+- A look at a sound file succeeds, and src/probe.c reports only real holes. test/holes.py compares real files that are sparse, reserved or fully written, and also makes `lseek` fail. test/probe.py makes its `open` fail, or lead to another file.
+- A look at large tiles caches less than a tenth of the file, and finds the same whatever is cached. test/cache.py tries tiles from 128 KiB to 8 MiB, in sparse and reserved files that a stitcher has read from. How much is cached is up to the kernel.
+- Watching leaves a real scan as it was. test/read_only.py compares its bytes, allocation and modification time, and checks that a running watcher has it open only for reading.
+- While a file is being written, the tiles that one look finds finished were all finished at the same moment. A test tries any three writes or wipes of two tiles' stamps during a look, and test/cameras.py checks each release and withdrawal, as it arrives, against what four cameras have written so far.
+- Each release and `done` was true at some one moment, skipped tiles included, unless stamps were wiped during that look. A test tries any four writes to a planned and an unplanned tile during a look, and test/cameras.py checks a planned scan while tiles are added to it.
+- The plan's file is read and handed to the looks, and a refusal gives the right line or sizes. The tiles after `skipped=` are in order, the numbers after `done` are right, and the stand-in microscope writes what it should.
+- Change events and polling notice every change, and a look fails when the scan is lost. test/live.py uses real events.
+- A save replaces the file whole, or else fails and leaves it as it was, and `--follow` saves just when the map changes or the file is missing or empty. Tests try a kill, a power cut and a failing disk at each step of a save, and two saves at once. test/display.py reads a real file while `map` replaces it and is killed, and test/permissions.py checks its permissions.
+- A save recognizes a scan or this run's plan under any name. Tests try renames and links, and test/refusals.py tries real links, pipes and devices.
+- A save removes what killed saves of its file left, and nothing else. A test draws up to twelve saves at once, each killed or still under way, and test/leftovers.py pauses and kills real ones.
+- The command line and the header are read correctly, and the exit codes, the letters that mark a stamp, the printed lines and the map are right. A test makes output fail at each byte of a short feed.
+
+No test uses a network file system, or a real second user.
