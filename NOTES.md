@@ -25,4 +25,4 @@
 - If the FILE of `--save` is a symbolic link, the file that it leads to is replaced, and the link stays. A folder, a pipe or a device is refused, even /dev/null.
 - To `--save`, this run's plan is both the file that was read, even if it has been renamed, and any file that has taken its name since. `map --save` keeps the plan open for that.
 - A leftover is known by its exact name, which has FILE's name and a hash of it. A plain file with such a name is removed whoever made it, unless it's a scan or this run's plan.
-- The stand-in microscope never overwrites a file. Its plan has to fit `--columns` and `--rows`, and doesn't set them.
+- The stand-in microscope's plan has to fit `--columns` and `--rows`, and doesn't set them.

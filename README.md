@@ -1,7 +1,7 @@
 # Tiles
 A microscope creates its scan file at full size, and fills in tiles wherever its stage travels, so the file's length says nothing about progress. `tiles` is a Linux program that watches that file and finds the finished tiles. It tells a stitcher which regions it may work on while the scan goes on, and it draws a progress map for the people in the lab.
 
-The rules for finding finished tiles and for releasing and withdrawing regions are proved. Reading a file while it's being written, noticing changes and replacing a saved map safely are only tested. The last three sections say just where that line falls.
+It's proved that a tile is found finished only if the file marks it so, provided that the file stays the same while it's read, and that the right regions are chosen from what was found. Reading a file while it's being written, noticing changes, printing the lines and replacing a saved map safely are only tested. The last three sections say just where that line falls.
 
 ## Trying it
 You need Stet and a C compiler. From the top of the project, build `tiles` and a stand-in microscope:
@@ -115,7 +115,7 @@ The microscope writes a *stamp* before and after each tile's pixels, with the nu
 | `--follow` | map | The map is drawn again whenever it changes. |
 | `--save FILE` | map | The map is also kept in FILE. |
 | `--poll 2s` | both | It sets the longest wait between looks, since writes through a mapping or from another machine send no change event. The default is 2 seconds. |
-| `--no-holes` | both | Every tile is read, as on a file system that can't report holes. |
+| `--no-holes` | both | Every stamp is read, as on a file system that can't report holes. |
 
 The exit code is 1 if the scan can't be read or is lost, the plan is refused, the map can't be saved, or output fails, and 2 for a wrong command line.
 
