@@ -41,6 +41,9 @@ pub spec fn Cursor.fits(self, contents: [u8]) -> Bool {
   are_zeros(contents, @hole_start, @data_start)
 }
 
+// Whether the latest answer says what's at this offset.
+pub fn Cursor.covers(self, at: Int) -> Bool { @hole_start <= at < @data_end }
+
 // Makes the cursor's answer cover this offset. It calls `ask`, which answers as `next_data` does,
 // only if the last answer doesn't, and then returns any run of data that was found.
 pub fn Cursor.move_to(edit self, at: Int, ask: fn(Int) -> Extent?) -> Extent? {
@@ -61,7 +64,7 @@ pub fn Cursor.move_to(edit self, at: Int, ask: fn(Int) -> Extent?) -> Extent? {
     get_answer never called and self == old self and result is none
   }
 
-  if @hole_start <= at < @data_end { return none }
+  if @covers(at) { return none }
 
   answer = get_answer(at, ask)
   run = answer else Extent { start: Int.max_value(), end: Int.max_value() }

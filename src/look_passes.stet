@@ -147,12 +147,25 @@ inline fn ScanFile.find_stamp(
   }
 
   at = @stamp_offset(tile, end)
-  if cursor.is_hole(at, stamp_size) { return none }  // This is just a shortcut, for a long hole.
-
-  // A new run of data is about to be read, so read-ahead has to be kept from running on past it.
-  if cursor.move_to(at, next_data) is some(new_run) { @prefetch_after(new_run) }
   if cursor.is_hole(at, stamp_size) { return none }
-  @read_stamp(tile, end)
+  if cursor.covers(at) { return @read_stamp(tile, end) }
+  @seek_stamp(tile, end, edit cursor, next_data)
+}
+
+// Finds a stamp that's past the cursor's answer. That's rare, and doing it in `find_stamp` would
+// slow the loops over the tiles.
+fn ScanFile.seek_stamp(
+  self,
+  tile: Position,
+  end: End,
+  edit cursor: Cursor,
+  next_data: fn(Int) -> Extent?,
+) -> Pass? {
+  at = @stamp_offset(tile, end)
+
+  // Before a new run of data is read, read-ahead has to be kept from running on past it.
+  if cursor.move_to(at, next_data) is some(new_run) { @prefetch_after(new_run) }
+  if cursor.is_hole(at, stamp_size) { none } else { @read_stamp(tile, end) }
 }
 
 fn ScanFile.read_stamp(self, tile: Position, end: End) -> Pass? {

@@ -3,7 +3,6 @@
 part look, look_passes, look_spec
 
 import file_details
-import hint
 import io
 import ./grid { Grid }
 import ./holes { Cursor }
@@ -74,6 +73,5 @@ fn ScanFile.prefetch_stamps(self) {
 }
 
 fn ScanFile.prefetch_after(self, run: Extent) {
-  hint.no_inline()  // This is seldom called, and would crowd the loops over the tiles.
   if @prefetches and @probe is some(probe) { prefetch.stamps_after(probe, @layout, run) }
 }
